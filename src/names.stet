@@ -1,0 +1,54 @@
+// Plant names, and how they're compared.
+import unicode
+
+const hybrid_sign = "×"
+const max_word_size = 64
+
+// What's left of a name once its case and hybrid signs are ignored. Two names are the same if their
+// keys are, and keys compare in taxonomic order.
+pub data Key { family: Text, genus: Text, epithet: Text }
+pub Key is Ordered
+
+pub data Name { key: Key, spelling: Text }
+
+// Reads a family, a genus and an epithet. A hybrid sign may be joined to its word or stand before
+// it, and one that stands alone may be typed as the letter x.
+pub fn parse(words: [Str]) -> Name? {
+  var parts = List<Text>(), sign = ""
+  for word in words {
+    if word == hybrid_sign or word is "x" | "X" {
+      sign = hybrid_sign
+    } else {
+      parts.push("{sign}{word}")
+      sign = ""
+    }
+  }
+
+  if not sign.is_empty() { return none }
+  [family, genus, epithet] = parts else return none
+  key = Key {
+    family: try word_key(family),
+    genus: try word_key(genus),
+    epithet: try word_key(epithet),
+  }
+
+  Name { key, spelling: parts.join(" ") }
+}
+
+fn word_key(word: Str) -> Text? {
+  bare = word.replace(hybrid_sign, "")
+  if word.size > max_word_size or bare.is_empty() { return none }
+  if not bare.char_list().all(is_allowed) { return none }
+
+  // With its accents split off, the ë of Isoëtes sorts between e and f, and not after z.
+  unicode.nfd(unicode.name_key(bare))
+}
+
+// A character that can't be seen would make a second name that looks just like the first, and a
+// dispute about one would miss the folders of the other.
+fn is_allowed(c: Char) -> Bool {
+  if unicode.is_default_ignorable(c) { return false }
+  unicode.is_letter(c)
+    or unicode.category(c) is :nonspacing_mark
+    or c is '0'..='9' | '-' | '.' | '\''
+}

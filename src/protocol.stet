@@ -1,0 +1,26 @@
+// Parses a line into a request. README.md lists the commands.
+import ./folders { FolderId }
+import ./names { Name }
+import ./refusal { Refusal }
+
+pub type Request = edit_herbarium(Edit)
+
+pub type Edit = add(id: FolderId, label: Name)
+
+pub fn parse(line: [u8]) -> Request {
+  text = line.utf8() else fail Refusal.bad
+  words = text.words().list()
+  command = words.first() else fail Refusal.unknown
+  arguments = words[1..]
+  match command.upper_ascii() {
+    "ADD" => {
+      id = arguments.first() else fail Refusal.bad
+      :edit_herbarium(:add(parse_id(id), parse_name(arguments[1..])))
+    }
+    else => fail Refusal.unknown
+  }
+}
+
+fn parse_id(word: Str) -> FolderId { FolderId.of(word) else fail Refusal.bad }
+
+fn parse_name(words: [Str]) -> Name { names.parse(words) else fail Refusal.bad }

@@ -1,0 +1,5 @@
+// Why a request was refused. The client gets "ERR" and the case's name, and nothing has changed.
+pub type Refusal =
+  | unknown  // There's no such command.
+  | bad      // An argument is missing, extra or malformed.
+  | exists   // A folder already has that id.

@@ -1,0 +1,59 @@
+// Handles one connection. A request that changes something gets its reply once that's on disk.
+import error
+import net
+import server/listener
+import server/rules
+import ./protocol { Edit, Request }
+import ./refusal { Refusal }
+import ./state { database, State }
+
+const max_line_size = 1_024
+
+pub const options: listener.Options = listener.Options {
+  request_read_timeout: 30s,
+  shutdown_timeout: 4s,
+  files_per_connection: 0,
+}
+
+pub fn handle_connection(edit connection: listener.Connection) {
+  loop {
+    connection.mark_idle()  // A shutdown doesn't wait for a connection that is between requests.
+    line = connection.read_line(max_line_size)
+    reply = respond(protocol.parse(line)) catch e {
+      match e {
+        // The client may be speaking another protocol, so its later lines mustn't run as commands.
+        Refusal(:unknown) => return connection.send("ERR unknown\n")
+        Refusal(reason) => "ERR {reason.name}"
+        error.Error(failure) => {
+          Log.line("can't save a change: {failure}")
+          return connection.send("ERR down\n")
+        }
+      }
+    }
+
+    connection.send("{reply}\n")
+  }
+}
+
+fn respond(request: Request) -> Text {
+  match request {
+    :edit_herbarium(change) => {
+      database.change(rules.no_caller(), (state, _) => apply(edit state, change))
+      "OK"
+    }
+  }
+}
+
+fn apply(edit state: State, change: Edit) {
+  match change {
+    :add(id, label) => state.add_folder(id, label)
+  }
+}
+
+pub fn send_goodbye(socket: net.Conn, reason: listener.EndReason) {
+  match reason {
+    :full => _ = Net.write(socket, "ERR full\n")
+    :too_long => _ = Net.write(socket, "ERR long\n")
+    :draining | :idle | :stopped(_) | :closed | :aborted => {}
+  }
+}
