@@ -1,10 +1,38 @@
 // These tests run the real main on a simulated network, disk and clock.
-import server/scenarios { power_loss, start, write_bytes }
+import server/scenarios { checkpoint, close, power_loss, send_sigterm, start, write_bytes }
 
 with scenarios
 
+const curators: List<Text> = ["ann", "bo"]
+const stations: List<Text> = ["s1", "s2", "s3"]
+
+fn token(name: Str) -> Text { "the-secret-token-of-{name}" }
+
+fn token_list(names: [Text]) -> Text { names.map(name => "{name}:{token(name)}").join(",") }
+
+// Runs `scenario` with the curator ann signed in, on a connection of that name.
 fn with_server(scenario: fn()) {
-  scenarios.run(main, settings: ["--listen", "127.0.0.1:8090"], scenario)
+  curator_tokens = "CURATORS={token_list(curators)}"
+  station_tokens = "STATIONS={token_list(stations)}"
+  scenarios.run(
+    main,
+    settings: ["--listen", "127.0.0.1:8090", curator_tokens, station_tokens],
+    () => {
+      sign_in("ann")
+      scenario()
+    },
+  )
+}
+
+// Signs in on a new connection, which takes the client's name.
+fn sign_in(name: Str) {
+  role = if stations.has(name) { "STATION" } else { "CURATOR" }
+  expect send(name, "{role} {token(name)}") == "OK {name}"
+}
+
+fn reconnect(name: Str) {
+  close(name)
+  sign_in(name)
 }
 
 // Sends a request on the named connection, which stays open. Returns the reply, which is empty if
@@ -15,19 +43,20 @@ fn send(connection: Str, request: Str) -> Text {
 
 test "a folder is added once, and is still there after a power failure" {
   with_server(() => {
-    expect send("before", "ADD F1 Rosaceae Rosa canina") == "OK"
-    expect send("before", "add F1 Poaceae Poa annua") == "ERR exists"
+    expect send("ann", "ADD F1 Rosaceae Rosa canina") == "OK"
+    expect send("ann", "add F1 Poaceae Poa annua") == "ERR exists"
 
     power_loss()
     start([])
-    expect send("after", "ADD F1 Rosaceae Rosa canina") == "ERR exists"
+    reconnect("ann")
+    expect send("ann", "ADD F1 Rosaceae Rosa canina") == "ERR exists"
   })
 }
 
 test "a malformed request is refused, and the connection stays open" {
   with_server(() => {
     for request in ["ADD", "ADD F1 Rosa canina", "ADD F=1 Rosaceae Rosa canina"] {
-      expect send("client", request) == "ERR bad"
+      expect send("ann", request) == "ERR bad"
     }
   })
 }
@@ -35,8 +64,38 @@ test "a malformed request is refused, and the connection stays open" {
 test "a line that isn't a command closes the connection, and the lines after it aren't run" {
   (line, answer) = each(("EHLO", "ERR unknown\n"), ("a".repeat(2_000), "ERR long\n"))
   with_server(() => {
-    reply = write_bytes("stranger", "{line}\nADD F1 Rosaceae Rosa canina\n", 1s)
+    sign_in("bo")
+    reply = write_bytes("bo", "{line}\nADD F1 Rosaceae Rosa canina\n", 1s)
     expect reply.bytes() == answer and reply.is_closed()
-    expect send("client", "ADD F1 Rosaceae Rosa canina") == "OK"
+    expect send("ann", "ADD F1 Rosaceae Rosa canina") == "OK"
+  })
+}
+
+test "a client without a good token is turned away" {
+  first_line =
+    each("CURATOR guess", "CURATOR {token("s1")}", "STATION", "", "ADD F1 Rosaceae Rosa canina")
+  with_server(() => {
+    reply = write_bytes("stranger", "{first_line}\nADD F1 Rosaceae Rosa canina\n", 1s)
+    expect reply.bytes() == "ERR denied\n" and reply.is_closed()
+    expect send("ann", "ADD F1 Rosaceae Rosa canina") == "OK"
+  })
+}
+
+test "only a curator can edit the herbarium" {
+  with_server(() => {
+    sign_in("s1")
+    expect send("s1", "ADD F1 Rosaceae Rosa canina") == "ERR denied"
+    sign_in("bo")
+    expect send("bo", "ADD F1 Rosaceae Rosa canina") == "OK"
+  })
+}
+
+test "the server won't start with a token for two roles, or a name that isn't one word" {
+  setting = each("STATIONS=s1:{token("ann")}", "STATIONS=north room:{token("s1")}")
+  with_server(() => {
+    send_sigterm()
+    since = checkpoint()
+    start([setting])
+    expect since.exit_codes() == [2]
   })
 }

@@ -1,4 +1,5 @@
 // Parses a line into a request. README.md lists the commands.
+import ./access { Role }
 import ./folders { FolderId }
 import ./names { Name }
 import ./refusal { Refusal }
@@ -6,6 +7,13 @@ import ./refusal { Refusal }
 pub type Request = edit_herbarium(Edit)
 
 pub type Edit = add(id: FolderId, label: Name)
+
+// Returns the role and the token in a connection's first line.
+pub fn parse_sign_in(line: [u8]) -> (Role, Text) {
+  text = line.utf8() else fail Refusal.denied
+  [role, token] = text.words().list() else fail Refusal.denied
+  (Role.from_name(role.lower_ascii()) else fail Refusal.denied, token)
+}
 
 pub fn parse(line: [u8]) -> Request {
   text = line.utf8() else fail Refusal.bad

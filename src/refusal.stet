@@ -3,3 +3,5 @@ pub type Refusal =
   | unknown  // There's no such command.
   | bad      // An argument is missing, extra or malformed.
   | exists   // A folder already has that id.
+  | denied   // The client hasn't signed in, or the command isn't for its role.
+  | busy     // The client should try to sign in again later.

@@ -3,6 +3,7 @@ import error
 import net
 import server/listener
 import server/rules
+import ./access { Client, Tokens }
 import ./protocol { Edit, Request }
 import ./refusal { Refusal }
 import ./state { database, State }
@@ -15,11 +16,27 @@ pub const options: listener.Options = listener.Options {
   files_per_connection: 0,
 }
 
-pub fn handle_connection(edit connection: listener.Connection) {
+pub fn handle_connection(edit connection: listener.Connection, tokens: Tokens) {
+  connection.mark_idle()  // A shutdown doesn't wait for a connection that is between requests.
+  line = connection.read_line(max_line_size)
+  client = {
+    (role, token) = protocol.parse_sign_in(line)
+    tokens.identify(connection.socket, role, token)
+  } catch reason {
+    return connection.send("ERR {reason.name}\n")
+  }
+
+  // A folder may take hours to photograph. TCP keepalive drops a client that has died.
+  connection.idle_timeout = forever
+  connection.send("OK {client.name}\n")
+  answer_requests(edit connection, client)
+}
+
+fn answer_requests(edit connection: listener.Connection, client: Client) {
   loop {
-    connection.mark_idle()  // A shutdown doesn't wait for a connection that is between requests.
+    connection.mark_idle()
     line = connection.read_line(max_line_size)
-    reply = respond(protocol.parse(line)) catch e {
+    reply = respond(client, protocol.parse(line)) catch e {
       match e {
         // The client may be speaking another protocol, so its later lines mustn't run as commands.
         Refusal(:unknown) => return connection.send("ERR unknown\n")
@@ -35,9 +52,10 @@ pub fn handle_connection(edit connection: listener.Connection) {
   }
 }
 
-fn respond(request: Request) -> Text {
+fn respond(client: Client, request: Request) -> Text {
   match request {
     :edit_herbarium(change) => {
+      client.check_role(:curator)
       database.change(rules.no_caller(), (state, _) => apply(edit state, change))
       "OK"
     }

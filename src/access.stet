@@ -1,0 +1,50 @@
+// Who is on a connection. Every client signs in with a token, as a curator or as a station.
+import net
+import server/auth_throttle
+import server/config
+import ./refusal { Refusal }
+
+pub type Role = curator | station
+
+pub data Client { role: Role, name: Text }
+
+pub type Tokens { curators: config.Tokens, stations: config.Tokens }
+
+pub fn read_tokens() -> Tokens {
+  curators = config.tokens_from_env("CURATORS")
+  stations = config.tokens_from_env("STATIONS")
+  if curators.overlaps(stations) {
+    fail config.exit_error(2, "CURATORS and STATIONS can't share a token")
+  }
+
+  // A reply shows a name as one word.
+  if not (curators.names() + stations.names()).all(name => is_word(name)) {
+    fail config.exit_error(
+      2,
+      "a name in CURATORS or STATIONS has to be printable ASCII, with no spaces",
+    )
+  }
+
+  Tokens { curators, stations }
+}
+
+fn is_word(name: Str) -> Bool {
+  not name.is_empty() and name.bytes.all(byte => byte is '!'..='~')
+}
+
+pub fn Tokens.identify(self, socket: net.Conn, role: Role, token: Str) -> Client {
+  tokens = match role {
+    :curator => @curators
+    :station => @stations
+  }
+
+  match auth_throttle.verify_token_text(socket, token, tokens) {
+    :valid(name) => Client { role, name }
+    :invalid => fail Refusal.denied
+    :try_later => fail Refusal.busy
+  }
+}
+
+pub fn Client.check_role(self, role: Role) {
+  if @role != role { fail Refusal.denied }
+}
