@@ -1,4 +1,5 @@
 // These tests run the real main on a simulated network, disk and clock.
+import tasks
 import server/scenarios { checkpoint, close, power_loss, send_sigterm, start, write_bytes }
 
 with scenarios
@@ -97,5 +98,26 @@ test "the server won't start with a token for two roles, or a name that isn't on
     since = checkpoint()
     start([setting])
     expect since.exit_codes() == [2]
+  })
+}
+
+test "when two curators link two names in opposite ways at once, one is refused" {
+  with_server(() => {
+    sign_in("bo")
+    (first, second) = simulate(
+      only: [],
+      () => tasks.all(
+        () => send("ann", "SYNONYM Rosaceae Rosa alba = Rosaceae Rosa canina"),
+        () => send("bo", "SYNONYM Rosaceae Rosa canina = Rosaceae Rosa alba"),
+      ),
+    )
+    expect [first, second].sorted() == ["ERR cycle", "OK"]
+  })
+}
+
+test "a refused edit doesn't leave its names behind" {
+  with_server(() => {
+    expect send("ann", "SYNONYM Rosaceae Rosa alba = Rosaceae Rosa ×alba") == "ERR cycle"
+    expect send("ann", "CHAIN Rosaceae Rosa alba") == "ERR missing"
   })
 }

@@ -1,12 +1,14 @@
 // Parses a line into a request. README.md lists the commands.
 import ./access { Role }
 import ./folders { FolderId }
-import ./names { Name }
+import ./names { Key, Name }
 import ./refusal { Refusal }
 
-pub type Request = edit_herbarium(Edit)
+pub type Request = edit_herbarium(Edit) | query(Query)
 
-pub type Edit = add(id: FolderId, label: Name)
+pub type Edit = add(id: FolderId, label: Name) | synonym(name: Name, target: Name) | accept(Key)
+
+pub type Query = chain(Key)
 
 // Returns the role and the token in a connection's first line.
 pub fn parse_sign_in(line: [u8]) -> (Role, Text) {
@@ -25,6 +27,12 @@ pub fn parse(line: [u8]) -> Request {
       id = arguments.first() else fail Refusal.bad
       :edit_herbarium(:add(parse_id(id), parse_name(arguments[1..])))
     }
+    "SYNONYM" => {
+      at = arguments.find("=") else fail Refusal.bad
+      :edit_herbarium(:synonym(parse_name(arguments[..at]), parse_name(arguments[at + 1..])))
+    }
+    "ACCEPT" => :edit_herbarium(:accept(parse_name(arguments).key))
+    "CHAIN" => :query(:chain(parse_name(arguments).key))
     else => fail Refusal.unknown
   }
 }

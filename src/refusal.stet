@@ -5,3 +5,5 @@ pub type Refusal =
   | exists   // A folder already has that id.
   | denied   // The client hasn't signed in, or the command isn't for its role.
   | busy     // The client should try to sign in again later.
+  | missing  // There's no such folder or name.
+  | cycle    // The synonym would make a chain loop back on itself.

@@ -3,15 +3,37 @@
 import server/saved_state
 import server/store
 import ./folders { Folders }
-import ./names { Name }
+import ./names { Key, Name }
+import ./refusal { Refusal }
+import ./taxonomy { Taxonomy }
 
-pub type State { pub readonly folders: Folders = Folders.new() }
+pub type State {
+  pub readonly taxonomy: Taxonomy = Taxonomy.new(),
+  pub readonly folders: Folders = Folders.new(),
+}
+
 pub State is store.Tables
 
 pub const database = saved_state.Database<State>.new()
+
+pub fn State.new() -> State { State {} }
 
 pub State is saved_state.Stored {
   fn rules(_before: State, _after: State, edit _tx: saved_state.Tx) {}
 }
 
-pub fn State.add_folder(edit self, id: Str, label: Name) { @folders.add(id, label.key) }
+pub fn State.add_folder(edit self, id: Str, label: Name) {
+  @taxonomy.record(label)
+  @folders.add(id, label.key)
+}
+
+pub fn State.make_synonym(edit self, name: Name, target: Name) {
+  @taxonomy.record(name)
+  @taxonomy.record(target)
+  _ = @taxonomy.link(name.key, target.key)
+}
+
+pub fn State.accept(edit self, key: Key) {
+  if not @taxonomy.has(key) { fail Refusal.missing }
+  _ = @taxonomy.link(key, none)
+}

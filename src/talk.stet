@@ -4,9 +4,10 @@ import net
 import server/listener
 import server/rules
 import ./access { Client, Tokens }
-import ./protocol { Edit, Request }
+import ./commands
+import ./protocol { Request }
 import ./refusal { Refusal }
-import ./state { database, State }
+import ./state { database }
 
 const max_line_size = 1_024
 
@@ -54,17 +55,12 @@ fn answer_requests(edit connection: listener.Connection, client: Client) {
 
 fn respond(client: Client, request: Request) -> Text {
   match request {
+    :query(query) => commands.answer(database.state(), query)
     :edit_herbarium(change) => {
       client.check_role(:curator)
-      database.change(rules.no_caller(), (state, _) => apply(edit state, change))
+      database.change(rules.no_caller(), (state, _) => commands.apply(edit state, change))
       "OK"
     }
-  }
-}
-
-fn apply(edit state: State, change: Edit) {
-  match change {
-    :add(id, label) => state.add_folder(id, label)
   }
 }
 

@@ -1,0 +1,30 @@
+// Carries out the requests that only involve the State, and words the replies. Nothing here waits.
+import ./names { Key }
+import ./protocol { Edit, Query }
+import ./refusal { Refusal }
+import ./state { State }
+
+pub fn apply(edit state: State, change: Edit) {
+  match change {
+    :add(id, label) => state.add_folder(id, label)
+    :synonym(name, target) => state.make_synonym(name, target)
+    :accept(name) => state.accept(name)
+  }
+}
+
+pub fn answer(state: State, query: Query) -> Text {
+  match query {
+    :chain(key) => {
+      if not state.taxonomy.has(key) { fail Refusal.missing }
+      listing(state.taxonomy.chain(key).map(link => spelling(state, link)))
+    }
+  }
+}
+
+fn listing(lines: [Text]) -> Text {
+  var reply = "OK {lines.size}"
+  for line in lines { reply.add("\n{line}") }
+  reply
+}
+
+fn spelling(state: State, key: Key) -> Text { state.taxonomy.entry(key).spelling }

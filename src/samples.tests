@@ -1,0 +1,28 @@
+// Helpers that several modules' tests share.
+import ./commands
+import ./protocol
+import ./state { State }
+
+// Runs a curator's request on a State, and returns the reply. As in the server, one that's refused
+// changes nothing.
+pub fn request(edit state: State, line: Str) -> Text {
+  {
+    match protocol.parse(line) {
+      :query(query) => commands.answer(state, query)
+      :edit_herbarium(change) => {
+        var draft = copy state
+        commands.apply(edit draft, change)
+        state = draft
+        "OK"
+      }
+    }
+  } catch reason {
+    "ERR {reason.name}"
+  }
+}
+
+pub fn state_after(lines: [Str]) -> State {
+  var state = State.new()
+  for line in lines { expect request(edit state, line) == "OK" }
+  state
+}

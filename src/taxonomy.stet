@@ -1,0 +1,80 @@
+// The synonym table. A name's chain is the name itself, what it's a synonym of, and so on up to an
+// accepted name. Each name records where its chain ends, so that sorting never has to follow one.
+import server/store
+import ./names { Key, Name }
+import ./refusal { Refusal }
+
+// What a name's chain means for the folders that carry that name.
+pub data Filing { accepted: Key }
+
+pub data Entry {
+  spelling: Text,
+  synonym_of: Key? = none,
+  filing: Filing,
+  depth: Int = 0,  // How many links it is from its accepted name.
+}
+
+data EntryIndexes { synonym_of: store.Index<Key> }
+
+EntryIndexes is store.Indexes<Key, Entry> {
+  fn add_keys(edit self, _key: Key, entry: Entry) {
+    if entry.synonym_of is some(target) { @synonym_of.add(target) }
+  }
+}
+
+pub type Taxonomy { entries: store.Table<Key, Entry, store.InMemory, EntryIndexes> = store.Table() }
+pub Taxonomy is store.Tables
+
+pub fn Taxonomy.new() -> Taxonomy { Taxonomy {} }
+
+pub fn Taxonomy.has(self, key: Key) -> Bool { @entries.has(key) }
+
+pub fn Taxonomy.entry(self, key: Key) -> Entry {
+  @entries.get(key) else panic("a name is recorded before it's used, and is never removed")
+}
+
+pub fn Taxonomy.chain(self, key: Key) -> List<Key> {
+  var chain: List<Key> = [key], last = copy key
+  while @entry(last).synonym_of is some(target) {
+    chain.push(target)
+    last = target
+  }
+
+  chain
+}
+
+// A new name starts out accepted. One that's already known keeps its first spelling.
+pub fn Taxonomy.record(edit self, name: Name) {
+  if @has(name.key) { return }
+  filing = Filing { accepted: name.key }
+  @entries.insert(name.key, Entry { spelling: name.spelling, filing })
+}
+
+// Makes a name a synonym of `target`, or with none, an accepted name. Returns the names whose
+// filing may have changed.
+pub fn Taxonomy.link(edit self, key: Key, target: Key?) -> List<Key> {
+  if target is some(next) and @chain(next).has(key) { fail Refusal.cycle }
+  @entries.put(key, Entry { ..@entry(key), synonym_of: target })
+  @refresh_from(key)
+}
+
+// Works out the filing of a name again, and of every name whose chain passes through it. Returns
+// those names.
+fn Taxonomy.refresh_from(edit self, start: Key) -> List<Key> {
+  var stale: List<Key> = [start], refreshed = List<Key>()
+  while stale.pop() is some(key) {
+    @entries.put(key, @refreshed_entry(key))
+    stale.append(@entries.all_with_key(it => it.synonym_of, key).keys())
+    refreshed.push(key)
+  }
+
+  refreshed
+}
+
+fn Taxonomy.refreshed_entry(self, key: Key) -> Entry {
+  entry = @entry(key)
+  target = entry.synonym_of
+    else return Entry { ..entry, filing: Filing { accepted: key }, depth: 0 }
+  next = @entry(target)
+  Entry { ..entry, filing: next.filing, depth: next.depth + 1 }
+}
