@@ -1,4 +1,5 @@
 // Carries out the requests that only involve the State, and words the replies. Nothing here waits.
+import ./folders { Folder }
 import ./names { Key }
 import ./protocol { Edit, Query }
 import ./refusal { Refusal }
@@ -19,6 +20,17 @@ pub fn answer(state: State, query: Query) -> Text {
       listing(state.taxonomy.chain(key).map(link => spelling(state, link)))
     }
   }
+}
+
+// Returns the reply that gives a station its folder, or none if there isn't one for it.
+pub fn hand_out(edit state: State, station: Str) -> Text? {
+  id = try state.hand_out(station)
+  folder = state.folders.folder(id) catch _ { panic("the folder was just handed out") }
+  "OK {id} {names_of(state, folder)}"
+}
+
+fn names_of(state: State, folder: Folder) -> Text {
+  "{spelling(state, folder.label)} = {spelling(state, folder.filing.accepted)}"
 }
 
 fn listing(lines: [Text]) -> Text {

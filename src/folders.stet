@@ -1,7 +1,8 @@
-// The specimen folders.
+// The specimen folders, and the order in which stations get them.
 import server/store
 import ./names { Key }
 import ./refusal { Refusal }
+import ./taxonomy { Filing }
 
 const id_punctuation = ascii_set("-_./:")
 
@@ -12,16 +13,77 @@ fn is_id_byte(byte: u8) -> Bool {
   byte.is_letter() or byte.is_digit() or id_punctuation.has(byte)
 }
 
+pub type Outcome = imaged | damaged
+
+pub type Stage = waiting | out(station: Text) | finished(station: Text, outcome: Outcome)
+
 pub data Folder {
-  label: Key,  // The name that's written on it.
+  label: Key,      // The name that's written on it.
+  filing: Filing,  // A copy of that name's filing, for the indexes.
+  stage: Stage = :waiting,
 }
 
-pub type Folders { rows: store.Table<Text, Folder> = store.Table() }
+pub fn Folder.station(self) -> Text? {
+  match @stage {
+    :waiting => none
+    :out(station) | :finished(station, _) => station
+  }
+}
+
+data FolderIndexes {
+  label: store.Index<Key>,
+  queue: store.Index<Key>,        // The folders that can be handed out, by accepted name.
+  unreported: store.Index<Text>,  // The folders that each station still has to photograph.
+}
+
+FolderIndexes is store.Indexes<Text, Folder> {
+  fn add_keys(edit self, _id: Text, folder: Folder) {
+    @label.add(folder.label)
+    match folder.stage {
+      :waiting => @queue.add(folder.filing.accepted)
+      :out(station) => @unreported.add(station)
+      :finished(_, _) => {}
+    }
+  }
+}
+
+pub type Folders { rows: store.Table<Text, Folder, store.InMemory, FolderIndexes> = store.Table() }
 pub Folders is store.Tables
 
 pub fn Folders.new() -> Folders { Folders {} }
 
-pub fn Folders.add(edit self, id: Str, label: Key) {
+pub fn Folders.folder(self, id: Str) -> Folder { @rows.get(id) else fail Refusal.missing }
+
+pub fn Folders.add(edit self, id: Str, label: Key, filing: Filing) {
   if @rows.has(id) { fail Refusal.exists }
-  @rows.insert(id, Folder { label })
+  @rows.insert(id, Folder { label, filing })
+}
+
+pub fn Folders.refile(edit self, label: Key, filing: Filing) {
+  for id in @rows.all_with_key(it => it.label, label).keys() {
+    _ = @rows.update(id, folder => { folder.filing = filing })
+  }
+}
+
+// Returns the id of the folder that a station should photograph now. Until the station reports it,
+// that's the same one each time, so a lost reply doesn't lose a folder.
+pub fn Folders.hand_out(edit self, station: Str) -> Text? {
+  if @first_unreported(station) is some(id) { return id }
+  id = try @first_in_queue()
+  _ = @rows.update(id, folder => { folder.stage = :out(station) })
+  id
+}
+
+fn Folders.first_unreported(self, station: Str) -> Text? {
+  @rows.all_with_key(it => it.unreported, station).limit(1).keys().first()
+}
+
+fn Folders.first_in_queue(self) -> Text? { @rows.all_by(it => it.queue).limit(1).keys().first() }
+
+// A report may be repeated, in case its reply was lost.
+pub fn Folders.report(edit self, id: Str, station: Str, outcome: Outcome) {
+  folder = @folder(id)
+  if folder.station() != station { fail Refusal.unsent }
+  if folder.stage is :finished(_, earlier) and earlier != outcome { fail Refusal.reported }
+  @rows.put(id, Folder { ..folder, stage: :finished(station, outcome) })
 }

@@ -121,3 +121,31 @@ test "a refused edit doesn't leave its names behind" {
     expect send("ann", "CHAIN Rosaceae Rosa alba") == "ERR missing"
   })
 }
+
+test "a station is told the name on its folder and the accepted one, even after a power failure" {
+  with_server(() => {
+    expect send("ann", "ADD F1 Aceraceae Acer rubrum") == "OK"
+    expect send("ann", "SYNONYM Aceraceae Acer rubrum = Sapindaceae Acer rubrum") == "OK"
+    for request in ["NEXT", "IMAGED F1"] { expect send("ann", request) == "ERR denied" }
+    sign_in("s1")
+    expect send("s1", "NEXT") == "OK F1 Aceraceae Acer rubrum = Sapindaceae Acer rubrum"
+
+    power_loss()
+    start([])
+    sign_in("s2")
+    expect send("s2", "NEXT") == "NONE"
+    reconnect("s1")
+    expect send("s1", "NEXT") == "OK F1 Aceraceae Acer rubrum = Sapindaceae Acer rubrum"
+    expect send("s1", "IMAGED F1") == "OK"
+    expect send("s1", "NEXT") == "NONE"
+  })
+}
+
+test "stations that ask at once never get the same folder" {
+  with_server(() => {
+    for id in ["F1", "F2"] { expect send("ann", "ADD {id} A b c") == "OK" }
+    for station in stations { sign_in(station) }
+    replies = simulate(only: [], () => tasks.map(stations, station => send(station, "NEXT")))
+    expect replies.sorted() == ["NONE", "OK F1 A b c = A b c", "OK F2 A b c = A b c"]
+  })
+}

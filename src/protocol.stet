@@ -1,10 +1,14 @@
 // Parses a line into a request. README.md lists the commands.
 import ./access { Role }
-import ./folders { FolderId }
+import ./folders { FolderId, Outcome }
 import ./names { Key, Name }
 import ./refusal { Refusal }
 
-pub type Request = edit_herbarium(Edit) | query(Query)
+pub type Request =
+  | edit_herbarium(Edit)
+  | query(Query)
+  | next
+  | report(id: FolderId, outcome: Outcome)
 
 pub type Edit = add(id: FolderId, label: Name) | synonym(name: Name, target: Name) | accept(Key)
 
@@ -33,10 +37,18 @@ pub fn parse(line: [u8]) -> Request {
     }
     "ACCEPT" => :edit_herbarium(:accept(parse_name(arguments).key))
     "CHAIN" => :query(:chain(parse_name(arguments).key))
+    "NEXT" => if arguments.is_empty() { :next } else { fail Refusal.bad }
+    "IMAGED" => :report(parse_only_id(arguments), :imaged)
+    "DAMAGED" => :report(parse_only_id(arguments), :damaged)
     else => fail Refusal.unknown
   }
 }
 
 fn parse_id(word: Str) -> FolderId { FolderId.of(word) else fail Refusal.bad }
+
+fn parse_only_id(words: [Str]) -> FolderId {
+  [word] = words else fail Refusal.bad
+  parse_id(word)
+}
 
 fn parse_name(words: [Str]) -> Name { names.parse(words) else fail Refusal.bad }

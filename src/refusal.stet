@@ -1,9 +1,11 @@
 // Why a request was refused. The client gets "ERR" and the case's name, and nothing has changed.
 pub type Refusal =
-  | unknown  // There's no such command.
-  | bad      // An argument is missing, extra or malformed.
-  | exists   // A folder already has that id.
-  | denied   // The client hasn't signed in, or the command isn't for its role.
-  | busy     // The client should try to sign in again later.
-  | missing  // There's no such folder or name.
-  | cycle    // The synonym would make a chain loop back on itself.
+  | unknown   // There's no such command.
+  | bad       // An argument is missing, extra or malformed.
+  | exists    // A folder already has that id.
+  | denied    // The client hasn't signed in, or the command isn't for its role.
+  | busy      // The client should try to sign in again later.
+  | missing   // There's no such folder or name.
+  | cycle     // The synonym would make a chain loop back on itself.
+  | unsent    // The folder wasn't handed to this station.
+  | reported  // The folder has already been reported with the other outcome.

@@ -2,7 +2,7 @@
 // discarded if it fails.
 import server/saved_state
 import server/store
-import ./folders { Folders }
+import ./folders { Folders, Outcome }
 import ./names { Key, Name }
 import ./refusal { Refusal }
 import ./taxonomy { Taxonomy }
@@ -22,18 +22,32 @@ pub State is saved_state.Stored {
   fn rules(_before: State, _after: State, edit _tx: saved_state.Tx) {}
 }
 
+// ## Curators
+
 pub fn State.add_folder(edit self, id: Str, label: Name) {
   @taxonomy.record(label)
-  @folders.add(id, label.key)
+  @folders.add(id, label.key, @taxonomy.entry(label.key).filing)
 }
 
 pub fn State.make_synonym(edit self, name: Name, target: Name) {
   @taxonomy.record(name)
   @taxonomy.record(target)
-  _ = @taxonomy.link(name.key, target.key)
+  @refile(@taxonomy.link(name.key, target.key))
 }
 
 pub fn State.accept(edit self, key: Key) {
   if not @taxonomy.has(key) { fail Refusal.missing }
-  _ = @taxonomy.link(key, none)
+  @refile(@taxonomy.link(key, none))
+}
+
+fn State.refile(edit self, labels: [Key]) {
+  for label in labels { @folders.refile(label, @taxonomy.entry(label).filing) }
+}
+
+// ## Stations
+
+pub fn State.hand_out(edit self, station: Str) -> Text? { @folders.hand_out(station) }
+
+pub fn State.report(edit self, id: Str, station: Str, outcome: Outcome) {
+  @folders.report(id, station, outcome)
 }

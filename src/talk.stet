@@ -61,6 +61,16 @@ fn respond(client: Client, request: Request) -> Text {
       database.change(rules.no_caller(), (state, _) => commands.apply(edit state, change))
       "OK"
     }
+    :next => {
+      client.check_role(:station)
+      database.change(rules.no_caller(), (state, _) => commands.hand_out(edit state, client.name))
+        else "NONE"
+    }
+    :report(id, outcome) => {
+      client.check_role(:station)
+      database.change(rules.no_caller(), (state, _) => state.report(id, client.name, outcome))
+      "OK"
+    }
   }
 }
 
