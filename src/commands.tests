@@ -47,3 +47,11 @@ test "a synonym needs two whole names, and only a known name can be accepted" {
 
   expect request(edit state, "ACCEPT Poaceae Poa annua") == "ERR missing"
 }
+
+test "a chain shows which of its names are disputed" {
+  var state = asters()
+  expect request(edit state, "DISPUTE Asteraceae Aster laevis") == "OK"
+  expect request(edit state, "CHAIN Compositae Aster laevis")
+    == "OK 3\nCompositae Aster laevis\nAsteraceae Aster laevis disputed\nAsteraceae Symphyotrichum laeve"
+  expect request(edit state, "SETTLE Poaceae Poa annua") == "ERR missing"
+}

@@ -39,6 +39,7 @@ data FolderIndexes {
 FolderIndexes is store.Indexes<Text, Folder> {
   fn add_keys(edit self, _id: Text, folder: Folder) {
     @label.add(folder.label)
+    if folder.filing.is_held { return }
     match folder.stage {
       :waiting => @queue.add(folder.filing.accepted)
       :out(station) => @unreported.add(station)
@@ -66,7 +67,8 @@ pub fn Folders.refile(edit self, label: Key, filing: Filing) {
 }
 
 // Returns the id of the folder that a station should photograph now. Until the station reports it,
-// that's the same one each time, so a lost reply doesn't lose a folder.
+// that's the same one each time, so a lost reply doesn't lose a folder. If a dispute holds that
+// folder back, the station gets others meanwhile.
 pub fn Folders.hand_out(edit self, station: Str) -> Text? {
   if @first_unreported(station) is some(id) { return id }
   id = try @first_in_queue()

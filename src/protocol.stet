@@ -10,7 +10,12 @@ pub type Request =
   | next
   | report(id: FolderId, outcome: Outcome)
 
-pub type Edit = add(id: FolderId, label: Name) | synonym(name: Name, target: Name) | accept(Key)
+pub type Edit =
+  | add(id: FolderId, label: Name)
+  | synonym(name: Name, target: Name)
+  | accept(Key)
+  | dispute(Name)
+  | settle(Key)
 
 pub type Query = chain(Key)
 
@@ -36,6 +41,8 @@ pub fn parse(line: [u8]) -> Request {
       :edit_herbarium(:synonym(parse_name(arguments[..at]), parse_name(arguments[at + 1..])))
     }
     "ACCEPT" => :edit_herbarium(:accept(parse_name(arguments).key))
+    "DISPUTE" => :edit_herbarium(:dispute(parse_name(arguments)))
+    "SETTLE" => :edit_herbarium(:settle(parse_name(arguments).key))
     "CHAIN" => :query(:chain(parse_name(arguments).key))
     "NEXT" => if arguments.is_empty() { :next } else { fail Refusal.bad }
     "IMAGED" => :report(parse_only_id(arguments), :imaged)

@@ -40,6 +40,17 @@ pub fn State.accept(edit self, key: Key) {
   @refile(@taxonomy.link(key, none))
 }
 
+// A name can be disputed before any of its folders are added.
+pub fn State.dispute(edit self, name: Name) {
+  @taxonomy.record(name)
+  @refile(@taxonomy.set_disputed(name.key, true))
+}
+
+pub fn State.settle(edit self, key: Key) {
+  if not @taxonomy.has(key) { fail Refusal.missing }
+  @refile(@taxonomy.set_disputed(key, false))
+}
+
 fn State.refile(edit self, labels: [Key]) {
   for label in labels { @folders.refile(label, @taxonomy.entry(label).filing) }
 }

@@ -60,3 +60,58 @@ test "only its own station can report a folder, and it can repeat a report but n
   expect state.report("rose", "s1", :imaged) fails :reported
   expect state.report("rose", "s2", :damaged) fails :unsent
 }
+
+// The chain runs from A to B to C, and each name has a folder. Z is apart from it.
+fn chain_of_three() -> State {
+  state_after([
+    "ADD a A a a",
+    "ADD b B b b",
+    "ADD c C c c",
+    "ADD z Z z z",
+    "SYNONYM A a a = B b b",
+    "SYNONYM B b b = C c c",
+  ])
+}
+
+test "a dispute holds back just the folders whose chains pass through it, until it's closed" {
+  (name, free, held) =
+    each(("A a a", "b c z", "a"), ("b B ×b", "c z", "a b"), ("C c c", "z", "a b c"))
+  var state = chain_of_three()
+  expect request(edit state, "DISPUTE {name}") == "OK"
+  expect image_all(edit state).join(" ") == free
+  expect request(edit state, "SETTLE {name}") == "OK"
+  expect image_all(edit state).join(" ") == held
+}
+
+test "a folder stays held until every dispute in its chain is closed" {
+  var state = chain_of_three()
+  for line in ["DISPUTE A a a", "DISPUTE C c c", "SETTLE C c c"] {
+    expect request(edit state, line) == "OK"
+  }
+
+  expect image_all(edit state) == ["b", "c", "z"]
+}
+
+test "a dispute holds back the folders that are added or linked later, and outlasts a new link" {
+  var state = state_after([
+    "DISPUTE B b b",
+    "ADD b B b b",
+    "ADD a A a a",
+    "SYNONYM A a a = B b b",
+    "SYNONYM B b b = C c c",
+  ])
+  expect image_all(edit state).is_empty()
+}
+
+test "a folder that's disputed while it's out stays with its station, but isn't sent again yet" {
+  var state = chain_of_three()
+  expect state.hand_out("s1") == "a"
+  expect request(edit state, "DISPUTE C c c") == "OK"
+  var reported = copy state
+  reported.report("a", "s1", :imaged)
+
+  expect image_all(edit state) == ["z"]
+  expect request(edit state, "SETTLE C c c") == "OK"
+  expect state.hand_out("s2") == "b"
+  expect image_all(edit state) == ["a", "c"]
+}

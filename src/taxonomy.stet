@@ -1,15 +1,20 @@
 // The synonym table. A name's chain is the name itself, what it's a synonym of, and so on up to an
-// accepted name. Each name records where its chain ends, so that sorting never has to follow one.
+// accepted name. Each name records what its chain comes to, so that sorting never has to follow
+// one.
 import server/store
 import ./names { Key, Name }
 import ./refusal { Refusal }
 
 // What a name's chain means for the folders that carry that name.
-pub data Filing { accepted: Key }
+pub data Filing {
+  accepted: Key,
+  is_held: Bool,  // Whether any name in the chain is disputed, including the first and the last.
+}
 
 pub data Entry {
   spelling: Text,
   synonym_of: Key? = none,
+  is_disputed: Bool = false,
   filing: Filing,
   depth: Int = 0,  // How many links it is from its accepted name.
 }
@@ -46,7 +51,7 @@ pub fn Taxonomy.chain(self, key: Key) -> List<Key> {
 // A new name starts out accepted. One that's already known keeps its first spelling.
 pub fn Taxonomy.record(edit self, name: Name) {
   if @has(name.key) { return }
-  filing = Filing { accepted: name.key }
+  filing = Filing { accepted: name.key, is_held: false }
   @entries.insert(name.key, Entry { spelling: name.spelling, filing })
 }
 
@@ -55,6 +60,12 @@ pub fn Taxonomy.record(edit self, name: Name) {
 pub fn Taxonomy.link(edit self, key: Key, target: Key?) -> List<Key> {
   if target is some(next) and @chain(next).has(key) { fail Refusal.cycle }
   @entries.put(key, Entry { ..@entry(key), synonym_of: target })
+  @refresh_from(key)
+}
+
+// Opens or closes a dispute. Returns the names whose filing may have changed.
+pub fn Taxonomy.set_disputed(edit self, key: Key, is_disputed: Bool) -> List<Key> {
+  @entries.put(key, Entry { ..@entry(key), is_disputed })
   @refresh_from(key)
 }
 
@@ -73,8 +84,13 @@ fn Taxonomy.refresh_from(edit self, start: Key) -> List<Key> {
 
 fn Taxonomy.refreshed_entry(self, key: Key) -> Entry {
   entry = @entry(key)
-  target = entry.synonym_of
-    else return Entry { ..entry, filing: Filing { accepted: key }, depth: 0 }
+  target = entry.synonym_of else return Entry {
+    ..entry,
+    filing: Filing { accepted: key, is_held: entry.is_disputed },
+    depth: 0,
+  }
+
   next = @entry(target)
-  Entry { ..entry, filing: next.filing, depth: next.depth + 1 }
+  filing = Filing { ..next.filing, is_held: entry.is_disputed or next.filing.is_held }
+  Entry { ..entry, filing, depth: next.depth + 1 }
 }
