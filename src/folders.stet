@@ -76,11 +76,13 @@ pub fn Folders.hand_out(edit self, station: Str) -> Text? {
   id
 }
 
-fn Folders.first_unreported(self, station: Str) -> Text? {
+pub fn Folders.first_unreported(self, station: Str) -> Text? {
   @rows.all_with_key(it => it.unreported, station).limit(1).keys().first()
 }
 
-fn Folders.first_in_queue(self) -> Text? { @rows.all_by(it => it.queue).limit(1).keys().first() }
+pub fn Folders.first_in_queue(self) -> Text? {
+  @rows.all_by(it => it.queue).limit(1).keys().first()
+}
 
 // A report may be repeated, in case its reply was lost.
 pub fn Folders.report(edit self, id: Str, station: Str, outcome: Outcome) {

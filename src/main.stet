@@ -10,6 +10,7 @@ import server/saved_state
 import ./access
 import ./state { database }
 import ./talk
+import ./waiting { Line }
 
 data Options is cli.Cli {
   listen: net.Address,  // where stations and curators connect
@@ -35,7 +36,7 @@ fn main() {
   options = cli.read<Options>("herbarium")
   tokens = access.read_tokens()
   data: Path = options.data?.path() else "data"
-  with saved_state.Store = database.open_in(data) {
+  with saved_state.Store = database.open_in(data), Line = waiting.new_line() {
     database.upkeep().run(() => run_listener(options.listen, tokens))
   }
 }

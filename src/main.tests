@@ -1,6 +1,6 @@
 // These tests run the real main on a simulated network, disk and clock.
 import tasks
-import server/scenarios { checkpoint, close, power_loss, send_sigterm, start, write_bytes }
+import server/scenarios { checkpoint, close, power_loss, send_sigterm, start, wait, write_bytes }
 
 with scenarios
 
@@ -40,6 +40,10 @@ fn reconnect(name: Str) {
 // there wasn't one.
 fn send(connection: Str, request: Str) -> Text {
   write_bytes(connection, "{request}\n", 2s).bytes().utf8_lossy().trim_end()
+}
+
+fn receive(connection: Str) -> Text {
+  write_bytes(connection, "", 2s).bytes().utf8_lossy().trim_end()
 }
 
 test "a folder is added once, and is still there after a power failure" {
@@ -133,11 +137,11 @@ test "a station is told the name on its folder and the accepted one, even after 
     power_loss()
     start([])
     sign_in("s2")
-    expect send("s2", "NEXT") == "NONE"
+    expect send("s2", "NEXT 0") == "NONE"
     reconnect("s1")
     expect send("s1", "NEXT") == "OK F1 Aceraceae Acer rubrum = Sapindaceae Acer rubrum"
     expect send("s1", "IMAGED F1") == "OK"
-    expect send("s1", "NEXT") == "NONE"
+    expect send("s1", "NEXT 0") == "NONE"
   })
 }
 
@@ -145,7 +149,47 @@ test "stations that ask at once never get the same folder" {
   with_server(() => {
     for id in ["F1", "F2"] { expect send("ann", "ADD {id} A b c") == "OK" }
     for station in stations { sign_in(station) }
-    replies = simulate(only: [], () => tasks.map(stations, station => send(station, "NEXT")))
+    replies = simulate(only: [], () => tasks.map(stations, station => send(station, "NEXT 1")))
     expect replies.sorted() == ["NONE", "OK F1 A b c = A b c", "OK F2 A b c = A b c"]
+  })
+}
+
+test "a station waits for as long as it takes, or as long as it asks" {
+  with_server(() => {
+    for station in ["s1", "s2"] { sign_in(station) }
+    expect send("s1", "NEXT") == "" and send("s2", "NEXT 30") == ""
+    wait(25s)
+    expect receive("s2") == ""
+    wait(5m)
+    expect receive("s2") == "NONE"
+    expect send("s2", "NEXT -1") == "ERR bad"
+
+    expect send("ann", "ADD F1 A b c") == "OK"
+    expect receive("s1") == "OK F1 A b c = A b c"
+  })
+}
+
+test "a waiting station gets its own folder back when its dispute is closed" {
+  with_server(() => {
+    for station in ["s1", "s2"] { sign_in(station) }
+    expect send("ann", "ADD F1 A b c") == "OK"
+    expect send("s1", "NEXT") == "OK F1 A b c = A b c"
+    expect send("ann", "DISPUTE A b c") == "OK"
+    expect send("s2", "NEXT") == "" and send("s1", "NEXT") == ""
+
+    expect send("ann", "SETTLE A b c") == "OK"
+    expect receive("s1") == "OK F1 A b c = A b c" and receive("s2") == ""
+  })
+}
+
+// A waiter looks for a shutdown once a second.
+test "a shutdown ends a station's wait" {
+  with_server(() => {
+    sign_in("s1")
+    expect send("s1", "NEXT") == ""
+    since = checkpoint()
+    send_sigterm()
+    expect since.exit_codes() == [0] and checkpoint().at - since.at < 1200
+    expect receive("s1") == "NONE"
   })
 }

@@ -7,7 +7,7 @@ import ./refusal { Refusal }
 pub type Request =
   | edit_herbarium(Edit)
   | query(Query)
-  | next
+  | next(timeout: Duration)
   | report(id: FolderId, outcome: Outcome)
 
 pub type Edit =
@@ -44,10 +44,18 @@ pub fn parse(line: [u8]) -> Request {
     "DISPUTE" => :edit_herbarium(:dispute(parse_name(arguments)))
     "SETTLE" => :edit_herbarium(:settle(parse_name(arguments).key))
     "CHAIN" => :query(:chain(parse_name(arguments).key))
-    "NEXT" => if arguments.is_empty() { :next } else { fail Refusal.bad }
+    "NEXT" => :next(parse_timeout(arguments))
     "IMAGED" => :report(parse_only_id(arguments), :imaged)
     "DAMAGED" => :report(parse_only_id(arguments), :damaged)
     else => fail Refusal.unknown
+  }
+}
+
+fn parse_timeout(words: [Str]) -> Duration {
+  match words {
+    [] => forever
+    [seconds] => Duration.from_seconds(seconds.parse_digits(10) else fail Refusal.bad)
+    else => fail Refusal.bad
   }
 }
 

@@ -15,7 +15,7 @@ pub fn request(edit state: State, line: Str) -> Text {
         state = draft
         "OK"
       }
-      :next | :report(_, _) => panic("that's a station's request")
+      :next(_) | :report(_, _) => panic("that's a station's request")
     }
   } catch reason {
     "ERR {reason.name}"

@@ -8,6 +8,7 @@ import ./commands
 import ./protocol { Request }
 import ./refusal { Refusal }
 import ./state { database }
+import ./waiting
 
 const max_line_size = 1_024
 
@@ -37,7 +38,7 @@ fn answer_requests(edit connection: listener.Connection, client: Client) {
   loop {
     connection.mark_idle()
     line = connection.read_line(max_line_size)
-    reply = respond(client, protocol.parse(line)) catch e {
+    reply = respond(edit connection, client, protocol.parse(line)) catch e {
       match e {
         // The client may be speaking another protocol, so its later lines mustn't run as commands.
         Refusal(:unknown) => return connection.send("ERR unknown\n")
@@ -46,6 +47,7 @@ fn answer_requests(edit connection: listener.Connection, client: Client) {
           Log.line("can't save a change: {failure}")
           return connection.send("ERR down\n")
         }
+        listener.EndReason(reason) => fail reason
       }
     }
 
@@ -53,18 +55,18 @@ fn answer_requests(edit connection: listener.Connection, client: Client) {
   }
 }
 
-fn respond(client: Client, request: Request) -> Text {
+fn respond(edit connection: listener.Connection, client: Client, request: Request) -> Text {
   match request {
     :query(query) => commands.answer(database.state(), query)
     :edit_herbarium(change) => {
       client.check_role(:curator)
       database.change(rules.no_caller(), (state, _) => commands.apply(edit state, change))
+      waiting.wake_next_station()
       "OK"
     }
-    :next => {
+    :next(timeout) => {
       client.check_role(:station)
-      database.change(rules.no_caller(), (state, _) => commands.hand_out(edit state, client.name))
-        else "NONE"
+      waiting.next_folder(edit connection, client.name, timeout) else "NONE"
     }
     :report(id, outcome) => {
       client.check_role(:station)
