@@ -48,3 +48,22 @@ pub fn Tokens.identify(self, socket: net.Conn, role: Role, token: Str) -> Client
 pub fn Client.check_role(self, role: Role) {
   if @role != role { fail Refusal.denied }
 }
+
+// ## One connection for each station
+// A station is sent its folder again until it reports it. So if two machines were set up with the
+// same token, and both were let in, they would photograph the same folder.
+
+pub shared port Seats = SeatedStations { occupy, vacate }
+
+pub type SeatedStations { names: Set<Text> = Set() }
+
+pub fn new_seats() -> SeatedStations { SeatedStations {} }
+
+// A station's connection holds this until it ends.
+pub unique type Seat { station: Text } cleanup Seats.vacate(station)
+
+fn SeatedStations.occupy(edit self, station: Str) -> Seat? {
+  if @names.add(station) { Seat { station } } else { none }
+}
+
+fn SeatedStations.vacate(edit self, station: Str) { @names.swap_remove(station) }

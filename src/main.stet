@@ -7,7 +7,7 @@ import system
 import tasks
 import server/listener
 import server/saved_state
-import ./access
+import ./access { Seats }
 import ./state { database }
 import ./talk
 import ./waiting { Line }
@@ -36,7 +36,9 @@ fn main() {
   options = cli.read<Options>("herbarium")
   tokens = access.read_tokens()
   data: Path = options.data?.path() else "data"
-  with saved_state.Store = database.open_in(data), Line = waiting.new_line() {
+  with saved_state.Store = database.open_in(data),
+      Line = waiting.new_line(),
+      Seats = access.new_seats() {
     database.upkeep().run(() => run_listener(options.listen, tokens))
   }
 }

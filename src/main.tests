@@ -193,3 +193,16 @@ test "a shutdown ends a station's wait" {
     expect receive("s1") == "NONE"
   })
 }
+
+test "a station can only be connected once at a time" {
+  with_server(() => {
+    replies =
+      simulate(only: [], () => tasks.map(["x", "y"], twin => send(twin, "STATION {token("s1")}")))
+    expect replies.sorted() == ["ERR busy", "OK s1"]
+    expect send("z", "STATION {token("s1")}") == "ERR busy"
+
+    for twin in ["x", "y"] { close(twin) }
+    wait(10ms)
+    sign_in("s1")
+  })
+}

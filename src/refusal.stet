@@ -4,7 +4,7 @@ pub type Refusal =
   | bad       // An argument is missing, extra or malformed.
   | exists    // A folder already has that id.
   | denied    // The client hasn't signed in, or the command isn't for its role.
-  | busy      // The client should try to sign in again later.
+  | busy      // The station is already connected, or the address has tried too many tokens.
   | missing   // There's no such folder or name.
   | cycle     // The synonym would make a chain loop back on itself.
   | unsent    // The folder wasn't handed to this station.

@@ -3,7 +3,7 @@ import error
 import net
 import server/listener
 import server/rules
-import ./access { Client, Tokens }
+import ./access { Client, Seats, Tokens }
 import ./commands
 import ./protocol { Request }
 import ./refusal { Refusal }
@@ -27,6 +27,9 @@ pub fn handle_connection(edit connection: listener.Connection, tokens: Tokens) {
   } catch reason {
     return connection.send("ERR {reason.name}\n")
   }
+
+  seat = if client.role is :station { Seats.occupy(client.name) } else { none }
+  if client.role is :station and seat is none { return connection.send("ERR busy\n") }
 
   // A folder may take hours to photograph. TCP keepalive drops a client that has died.
   connection.idle_timeout = forever
