@@ -1,14 +1,17 @@
 // Carries out the requests that only involve the State, and words the replies. Nothing here waits.
-import ./folders { Folder }
+import ./folders { Folder, Status }
 import ./names { Key }
 import ./protocol { Edit, Query }
 import ./refusal { Refusal }
 import ./state { State }
 import ./taxonomy { Entry }
 
+const page_size = 100
+
 pub fn apply(edit state: State, change: Edit) {
   match change {
     :add(id, label) => state.add_folder(id, label)
+    :remove(id) => state.remove_folder(id)
     :synonym(name, target) => state.make_synonym(name, target)
     :accept(name) => state.accept(name)
     :dispute(name) => state.dispute(name)
@@ -22,6 +25,15 @@ pub fn answer(state: State, query: Query) -> Text {
       if not state.taxonomy.has(key) { fail Refusal.missing }
       listing(state.taxonomy.chain(key).map(link => chain_line(state.taxonomy.entry(link))))
     }
+    :folder(id) => "OK {folder_line(state, id, state.folders.folder(id))}"
+    :list(status, after) => {
+      page = state.folders.list(status, after, page_size)
+      listing(page.map(((id, folder)) => folder_line(state, id, folder)))
+    }
+    :counts => {
+      counts = Status.all.map(status => "{status.name}={state.folders.count(status)}")
+      "OK {counts.join(" ")}"
+    }
   }
 }
 
@@ -34,6 +46,10 @@ pub fn hand_out(edit state: State, station: Str) -> Text? {
 
 fn chain_line(entry: Entry) -> Text {
   if entry.is_disputed { "{entry.spelling} disputed" } else { entry.spelling }
+}
+
+fn folder_line(state: State, id: Str, folder: Folder) -> Text {
+  "{id} {folder.status().name} {folder.station() else "-"} {names_of(state, folder)}"
 }
 
 fn names_of(state: State, folder: Folder) -> Text {

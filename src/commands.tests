@@ -55,3 +55,53 @@ test "a chain shows which of its names are disputed" {
     == "OK 3\nCompositae Aster laevis\nAsteraceae Aster laevis disputed\nAsteraceae Symphyotrichum laeve"
   expect request(edit state, "SETTLE Poaceae Poa annua") == "ERR missing"
 }
+
+// Has a folder of each status, whose id is that status.
+fn one_of_each() -> State {
+  var state = state_after([
+    "ADD imaged A a a",
+    "ADD damaged B b b",
+    "ADD out C c c",
+    "ADD waiting D d d",
+    "ADD held E e e",
+    "SYNONYM E e e = F f f",
+    "DISPUTE F f f",
+  ])
+  for station in ["s1", "s2", "s3"] { _ = state.hand_out(station) }
+  state.report("imaged", "s1", :imaged)
+  state.report("damaged", "s2", :damaged)
+  state
+}
+
+test "a folder is shown with its status, its station and its names" {
+  var state = one_of_each()
+  (status, line) = each(
+    ("imaged", "imaged imaged s1 A a a = A a a"),
+    ("damaged", "damaged damaged s2 B b b = B b b"),
+    ("out", "out out s3 C c c = C c c"),
+    ("waiting", "waiting waiting - D d d = D d d"),
+    ("held", "held held - E e e = F f f"),
+  )
+  expect request(edit state, "FOLDER {status}") == "OK {line}"
+  expect request(edit state, "LIST {status}") == "OK 1\n{line}"
+}
+
+test "a folder can be removed only until it's handed out" {
+  var state = one_of_each()
+  for id in ["out", "imaged", "damaged"] {
+    expect request(edit state, "REMOVE {id}") == "ERR taken"
+  }
+
+  expect request(edit state, "REMOVE waiting") == "OK"
+  expect request(edit state, "FOLDER waiting") == "ERR missing"
+  expect request(edit state, "COUNT") == "OK waiting=0 held=1 out=1 imaged=1 damaged=1"
+}
+
+test "a list comes a hundred folders at a time" {
+  var state = State.new()
+  for number in 100..=200 { expect request(edit state, "ADD {number} A b c") == "OK" }
+  first_page = request(edit state, "LIST waiting")
+  expect first_page.starts_with("OK 100\n100 ") and first_page.lines()[100].starts_with("199 ")
+  expect request(edit state, "LIST waiting 199") == "OK 1\n200 waiting - A b c = A b c"
+  expect request(edit state, "LIST lost") == "ERR bad"
+}

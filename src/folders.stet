@@ -30,7 +30,20 @@ pub fn Folder.station(self) -> Text? {
   }
 }
 
+// A folder's stage, as a curator sees it.
+pub type Status = waiting | held | out | imaged | damaged
+
+pub fn Folder.status(self) -> Status {
+  match @stage {
+    :waiting => if @filing.is_held { :held } else { :waiting }
+    :out(_) => :out
+    :finished(_, :imaged) => :imaged
+    :finished(_, :damaged) => :damaged
+  }
+}
+
 data FolderIndexes {
+  status: store.Index<Text>,
   label: store.Index<Key>,
   queue: store.Index<Key>,        // The folders that can be handed out, by accepted name.
   unreported: store.Index<Text>,  // The folders that each station still has to photograph.
@@ -38,6 +51,7 @@ data FolderIndexes {
 
 FolderIndexes is store.Indexes<Text, Folder> {
   fn add_keys(edit self, _id: Text, folder: Folder) {
+    @status.add(folder.status().name)
     @label.add(folder.label)
     if folder.filing.is_held { return }
     match folder.stage {
@@ -55,9 +69,23 @@ pub fn Folders.new() -> Folders { Folders {} }
 
 pub fn Folders.folder(self, id: Str) -> Folder { @rows.get(id) else fail Refusal.missing }
 
+pub fn Folders.count(self, status: Status) -> Int { @rows.count_by(it => it.status, status.name) }
+
+// Returns the first `limit` folders with a status, in order of id, that come after `after`.
+pub fn Folders.list(self, status: Status, after: Str, limit: Size) -> List<(Text, Folder)> {
+  @rows.all_with_key(it => it.status, status.name).after(after).limit(limit).to_list()
+}
+
 pub fn Folders.add(edit self, id: Str, label: Key, filing: Filing) {
   if @rows.has(id) { fail Refusal.exists }
   @rows.insert(id, Folder { label, filing })
+}
+
+// A folder that has been handed out has to stay, or it could be added again and go to another
+// station.
+pub fn Folders.remove(edit self, id: Str) {
+  if @folder(id).stage is not :waiting { fail Refusal.taken }
+  @rows.remove(id)
 }
 
 pub fn Folders.refile(edit self, label: Key, filing: Filing) {

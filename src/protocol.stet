@@ -1,6 +1,6 @@
 // Parses a line into a request. README.md lists the commands.
 import ./access { Role }
-import ./folders { FolderId, Outcome }
+import ./folders { FolderId, Outcome, Status }
 import ./names { Key, Name }
 import ./refusal { Refusal }
 
@@ -12,12 +12,13 @@ pub type Request =
 
 pub type Edit =
   | add(id: FolderId, label: Name)
+  | remove(FolderId)
   | synonym(name: Name, target: Name)
   | accept(Key)
   | dispute(Name)
   | settle(Key)
 
-pub type Query = chain(Key)
+pub type Query = chain(Key) | folder(FolderId) | list(status: Status, after: Text) | counts
 
 // Returns the role and the token in a connection's first line.
 pub fn parse_sign_in(line: [u8]) -> (Role, Text) {
@@ -36,6 +37,7 @@ pub fn parse(line: [u8]) -> Request {
       id = arguments.first() else fail Refusal.bad
       :edit_herbarium(:add(parse_id(id), parse_name(arguments[1..])))
     }
+    "REMOVE" => :edit_herbarium(:remove(parse_only_id(arguments)))
     "SYNONYM" => {
       at = arguments.find("=") else fail Refusal.bad
       :edit_herbarium(:synonym(parse_name(arguments[..at]), parse_name(arguments[at + 1..])))
@@ -44,6 +46,13 @@ pub fn parse(line: [u8]) -> Request {
     "DISPUTE" => :edit_herbarium(:dispute(parse_name(arguments)))
     "SETTLE" => :edit_herbarium(:settle(parse_name(arguments).key))
     "CHAIN" => :query(:chain(parse_name(arguments).key))
+    "FOLDER" => :query(:folder(parse_only_id(arguments)))
+    "LIST" => match arguments {
+      [status] => :query(:list(parse_status(status), ""))
+      [status, after] => :query(:list(parse_status(status), parse_id(after)))
+      else => fail Refusal.bad
+    }
+    "COUNT" => if arguments.is_empty() { :query(:counts) } else { fail Refusal.bad }
     "NEXT" => :next(parse_timeout(arguments))
     "IMAGED" => :report(parse_only_id(arguments), :imaged)
     "DAMAGED" => :report(parse_only_id(arguments), :damaged)
@@ -58,6 +67,8 @@ fn parse_timeout(words: [Str]) -> Duration {
     else => fail Refusal.bad
   }
 }
+
+fn parse_status(word: Str) -> Status { Status.from_name(word.lower_ascii()) else fail Refusal.bad }
 
 fn parse_id(word: Str) -> FolderId { FolderId.of(word) else fail Refusal.bad }
 

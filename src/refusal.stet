@@ -9,3 +9,4 @@ pub type Refusal =
   | cycle     // The synonym would make a chain loop back on itself.
   | unsent    // The folder wasn't handed to this station.
   | reported  // The folder has already been reported with the other outcome.
+  | taken     // The folder can't be removed, because it has been handed out.

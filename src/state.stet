@@ -29,6 +29,8 @@ pub fn State.add_folder(edit self, id: Str, label: Name) {
   @folders.add(id, label.key, @taxonomy.entry(label.key).filing)
 }
 
+pub fn State.remove_folder(edit self, id: Str) { @folders.remove(id) }
+
 pub fn State.make_synonym(edit self, name: Name, target: Name) {
   @taxonomy.record(name)
   @taxonomy.record(target)
