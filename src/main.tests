@@ -1,6 +1,8 @@
 // These tests run the real main on a simulated network, disk and clock.
 import tasks
-import server/scenarios { checkpoint, close, power_loss, send_sigterm, start, wait, write_bytes }
+import server/scenarios {
+  checkpoint, close, power_loss, send_sigterm, set_disk_fault, start, wait, write_bytes,
+}
 
 with scenarios
 
@@ -204,5 +206,75 @@ test "a station can only be connected once at a time" {
     for twin in ["x", "y"] { close(twin) }
     wait(10ms)
     sign_in("s1")
+  })
+}
+
+// ## Crashes and disk faults
+// Each `simulate` runs many times, with a crash, a power loss, a full disk or a failed sync at each
+// write in turn.
+
+test "whatever fails as a folder is handed out, it goes to just one station" {
+  with_server(() => {
+    for id in ["F1", "F2"] { expect send("ann", "ADD {id} A b c") == "OK" }
+    sign_in("s1")
+    first_reply = simulate(() => send("s1", "NEXT"))
+
+    power_loss()
+    start([])
+    sign_in("s2")
+    reconnect("s1")
+    (first, second) = ("OK F1 A b c = A b c", "OK F2 A b c = A b c")
+
+    // The other station asks first, so it would get F1 if the server had forgotten sending it.
+    replies = [send("s2", "NEXT"), send("s1", "NEXT")]
+    was_dropped = replies == [first, second] and first_reply is "" | "ERR down"
+    expect replies == [second, first] or was_dropped
+  })
+}
+
+test "whatever fails, a dispute holds all of its folders or none, and a confirmed one is kept" {
+  with_server(() => {
+    for request in ["ADD F1 A a a", "ADD F2 B b b", "SYNONYM A a a = B b b"] {
+      expect send("ann", request) == "OK"
+    }
+
+    reply = simulate(() => send("ann", "DISPUTE B b b"))
+
+    power_loss()
+    start([])
+    sign_in("bo")
+    counts = send("bo", "COUNT")
+    was_saved = counts.starts_with("OK waiting=0 held=2 ")
+    was_dropped = counts.starts_with("OK waiting=2 held=0 ")
+    expect was_saved or (was_dropped and reply != "OK")
+  })
+}
+
+test "whatever fails, a confirmed report is kept" {
+  with_server(() => {
+    expect send("ann", "ADD F1 A b c") == "OK"
+    sign_in("s1")
+    expect send("s1", "NEXT") == "OK F1 A b c = A b c"
+    reply = simulate(() => send("s1", "DAMAGED F1"))
+
+    power_loss()
+    start([])
+    sign_in("bo")
+    folder = send("bo", "FOLDER F1")
+    was_dropped = folder == "OK F1 out s1 A b c = A b c"
+    expect folder == "OK F1 damaged s1 A b c = A b c" or (was_dropped and reply != "OK")
+  })
+}
+
+test "a folder isn't sent while the disk is full" {
+  with_server(() => {
+    expect send("ann", "ADD F1 A b c") == "OK"
+    for station in ["s1", "s2"] { sign_in(station) }
+    set_disk_fault(:full)
+    reply = write_bytes("s1", "NEXT\n", 10s)
+    expect reply.bytes() == "ERR down\n" and reply.is_closed()
+
+    set_disk_fault(:ok)
+    expect send("s2", "NEXT") == "OK F1 A b c = A b c"
   })
 }
