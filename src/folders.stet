@@ -45,6 +45,7 @@ pub fn Folder.status(self) -> Status {
 data FolderIndexes {
   status: store.Index<Text>,
   label: store.Index<Key>,
+  accepted: store.Index<Key>,
   queue: store.Index<Key>,        // The folders that can be handed out, by accepted name.
   unreported: store.Index<Text>,  // The folders that each station still has to photograph.
 }
@@ -53,6 +54,7 @@ FolderIndexes is store.Indexes<Text, Folder> {
   fn add_keys(edit self, _id: Text, folder: Folder) {
     @status.add(folder.status().name)
     @label.add(folder.label)
+    @accepted.add(folder.filing.accepted)
     if folder.filing.is_held { return }
     match folder.stage {
       :waiting => @queue.add(folder.filing.accepted)
@@ -70,6 +72,10 @@ pub fn Folders.new() -> Folders { Folders {} }
 pub fn Folders.folder(self, id: Str) -> Folder { @rows.get(id) else fail Refusal.missing }
 
 pub fn Folders.count(self, status: Status) -> Int { @rows.count_by(it => it.status, status.name) }
+
+pub fn Folders.count_under(self, accepted: Key) -> Int {
+  @rows.count_by(it => it.accepted, accepted)
+}
 
 // Returns the first `limit` folders with a status, in order of id, that come after `after`.
 pub fn Folders.list(self, status: Status, after: Str, limit: Size) -> List<(Text, Folder)> {

@@ -10,3 +10,4 @@ pub type Refusal =
   | unsent    // The folder wasn't handed to this station.
   | reported  // The folder has already been reported with the other outcome.
   | taken     // The folder can't be removed, because it has been handed out.
+  | crowded   // An accepted name would have too many synonyms or folders.

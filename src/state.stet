@@ -7,6 +7,11 @@ import ./names { Key, Name }
 import ./refusal { Refusal }
 import ./taxonomy { Taxonomy }
 
+// An edit to a name refiles everything under it in one change. These quotas keep that change small
+// enough to save, so that a dispute is never refused for its size.
+const max_names_per_accepted_name = 10_000
+const max_folders_per_accepted_name = 25_000
+
 pub type State {
   pub readonly taxonomy: Taxonomy = Taxonomy.new(),
   pub readonly folders: Folders = Folders.new(),
@@ -27,6 +32,7 @@ pub State is saved_state.Stored {
 pub fn State.add_folder(edit self, id: Str, label: Name) {
   @taxonomy.record(label)
   @folders.add(id, label.key, @taxonomy.entry(label.key).filing)
+  @check_quotas(label.key)
 }
 
 pub fn State.remove_folder(edit self, id: Str) { @folders.remove(id) }
@@ -35,6 +41,7 @@ pub fn State.make_synonym(edit self, name: Name, target: Name) {
   @taxonomy.record(name)
   @taxonomy.record(target)
   @refile(@taxonomy.link(name.key, target.key))
+  @check_quotas(name.key)
 }
 
 pub fn State.accept(edit self, key: Key) {
@@ -55,6 +62,12 @@ pub fn State.settle(edit self, key: Key) {
 
 fn State.refile(edit self, labels: [Key]) {
   for label in labels { @folders.refile(label, @taxonomy.entry(label).filing) }
+}
+
+fn State.check_quotas(self, key: Key) {
+  accepted = @taxonomy.entry(key).filing.accepted
+  if @taxonomy.count_under(accepted) > max_names_per_accepted_name { fail Refusal.crowded }
+  if @folders.count_under(accepted) > max_folders_per_accepted_name { fail Refusal.crowded }
 }
 
 // ## Stations

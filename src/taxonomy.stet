@@ -19,11 +19,12 @@ pub data Entry {
   depth: Int = 0,  // How many links it is from its accepted name.
 }
 
-data EntryIndexes { synonym_of: store.Index<Key> }
+data EntryIndexes { synonym_of: store.Index<Key>, accepted: store.Index<Key> }
 
 EntryIndexes is store.Indexes<Key, Entry> {
   fn add_keys(edit self, _key: Key, entry: Entry) {
     if entry.synonym_of is some(target) { @synonym_of.add(target) }
+    @accepted.add(entry.filing.accepted)
   }
 }
 
@@ -36,6 +37,10 @@ pub fn Taxonomy.has(self, key: Key) -> Bool { @entries.has(key) }
 
 pub fn Taxonomy.entry(self, key: Key) -> Entry {
   @entries.get(key) else panic("a name is recorded before it's used, and is never removed")
+}
+
+pub fn Taxonomy.count_under(self, accepted: Key) -> Int {
+  @entries.count_by(it => it.accepted, accepted)
 }
 
 pub fn Taxonomy.chain(self, key: Key) -> List<Key> {

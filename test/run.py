@@ -1,0 +1,112 @@
+#!/usr/bin/env python3
+"""Runs the built server on real sockets, with many stations and the largest allowed group of names.
+
+The test runner sets PROGRAM and PORT, and starts this in an empty directory.
+"""
+import os
+import socket
+import subprocess
+from concurrent.futures import ThreadPoolExecutor
+
+PORT = int(os.environ["PORT"])
+STATIONS = [f"s{number}" for number in range(50)]
+MAX_NAMES, MAX_FOLDERS = 10_000, 25_000
+
+
+def token(name):
+    return f"the-secret-token-of-{name}"
+
+
+def start_server():
+    tokens = {
+        "CURATORS": f"ann:{token('ann')}",
+        "STATIONS": ",".join(f"{name}:{token(name)}" for name in STATIONS),
+    }
+    command = [os.environ["PROGRAM"], "--listen", f"127.0.0.1:{PORT}"]
+    server = subprocess.Popen(command, env=os.environ | tokens, stdout=subprocess.PIPE)
+    assert server.stdout.readline().startswith(b"listening"), "the server didn't start"
+    return server
+
+
+class Client:
+    def __init__(self, role="CURATOR", name="ann"):
+        connection = socket.create_connection(("127.0.0.1", PORT), timeout=60)
+        self.stream = connection.makefile("rw", encoding="utf-8")
+        self.expect(f"{role} {token(name)}", f"OK {name}")
+
+    def ask(self, request):
+        self.stream.write(request + "\n")
+        self.stream.flush()
+        return self.read_line()
+
+    def read_line(self):
+        return self.stream.readline().rstrip("\n")
+
+    def expect(self, request, wanted="OK"):
+        reply = self.ask(request)
+        assert reply == wanted, f"{request} gave {reply!r}, and not {wanted!r}"
+
+
+def edit_in_parallel(requests, connections=100):
+    """Edits that arrive together share a sync, which makes this quick on a slow disk."""
+    def send_share(first):
+        curator = Client()
+        for request in requests[first::connections]:
+            curator.expect(request)
+
+    with ThreadPoolExecutor(connections) as pool:
+        list(pool.map(send_share, range(connections)))
+
+
+def photograph_all(name):
+    station, ids = Client("STATION", name), []
+    while (reply := station.ask("NEXT 1")) != "NONE":
+        ids.append(reply.split()[1])
+        station.expect(f"IMAGED {ids[-1]}")
+    return ids
+
+
+def check_many_stations():
+    ids = [f"F{number:03}" for number in range(500)]
+    edit_in_parallel([f"ADD {id} Rosaceae Rosa {id}" for id in reversed(ids)])
+    with ThreadPoolExecutor(len(STATIONS)) as pool:
+        shares = list(pool.map(photograph_all, STATIONS))
+
+    assert sorted(sum(shares, [])) == ids, "a folder was skipped or sent twice"
+    assert all(share == sorted(share) for share in shares), "a station's folders were out of order"
+
+
+def long_name(number):
+    """Each word has the most bytes allowed, and Hangul takes three times as many in a name's key."""
+    return " ".join([f"{number:04}" + "각" * 20] * 3)
+
+
+def check_largest_group():
+    # Linking from the accepted end makes one chain of all the names.
+    curator, root = Client(), long_name(0)
+    edit_in_parallel([f"SYNONYM {long_name(n)} = {long_name(n - 1)}" for n in range(1, MAX_NAMES)])
+    edit_in_parallel([f"ADD {n:064} {long_name(n % MAX_NAMES)}" for n in range(MAX_FOLDERS)])
+
+    leaf = long_name(MAX_NAMES - 1)
+    curator.expect(f"CHAIN {leaf}", f"OK {MAX_NAMES}")
+    assert [curator.read_line() for _ in range(MAX_NAMES)][-1] == root
+    curator.expect(f"SYNONYM {root} = {leaf}", "ERR cycle")
+    curator.expect(f"SYNONYM One more name = {root}", "ERR crowded")
+    curator.expect(f"ADD one-more {leaf}", "ERR crowded")
+    curator.expect(f"DISPUTE {root}")
+
+
+server = start_server()
+try:
+    check_many_stations()
+    check_largest_group()
+
+    server.kill()
+    server.wait()
+    server = start_server()
+    Client().expect("COUNT", f"OK waiting=0 held={MAX_FOLDERS} out=0 imaged=500 damaged=0")
+
+    server.terminate()
+    assert server.wait(30) == 0, "the server didn't stop cleanly"
+finally:
+    server.kill()
