@@ -30,6 +30,12 @@ pub fn Folder.station(self) -> Text? {
   }
 }
 
+spec fn Folder.is_queued(self) -> Bool { @stage is :waiting and not @filing.is_held }
+
+spec fn Folder.is_unreported_by(self, station: Str) -> Bool {
+  @stage is :out(holder) and holder == station and not @filing.is_held
+}
+
 // A folder's stage, as a curator sees it.
 pub type Status = waiting | held | out | imaged | damaged
 
@@ -69,6 +75,13 @@ pub Folders is store.Tables
 
 pub fn Folders.new() -> Folders { Folders {} }
 
+// Whether every folder that had been handed out `before` is still there, with the same station.
+pub fn Folders.keeps_stations(self, before: Folders) -> Bool {
+  @rows.all_changes(before.rows, (_, was, now) => {
+    was?.station() is none or now?.station() == was?.station()
+  })
+}
+
 pub fn Folders.folder(self, id: Str) -> Folder { @rows.get(id) else fail Refusal.missing }
 
 pub fn Folders.count(self, status: Status) -> Int { @rows.count_by(it => it.status, status.name) }
@@ -95,8 +108,34 @@ pub fn Folders.remove(edit self, id: Str) {
 }
 
 pub fn Folders.refile(edit self, label: Key, filing: Filing) {
-  for id in @rows.all_with_key(it => it.label, label).keys() {
+  claim @differs_only_in_filing(old self)
+  claim every id: Text {
+    if @rows.row(id) is some(folder) {
+      if folder.label == label { folder.filing == filing } else { (old @rows).row(id) == folder }
+    }
+  }
+
+  ids = @rows.all_with_key(it => it.label, label).keys()
+  for done, id in ids {
+    invariant @differs_only_in_filing(old self)
+    invariant every other: Text {
+      if @rows.row(other) is some(folder) {
+        if folder.label == label {
+          folder.filing == filing or ids[done..].has(other)
+        } else {
+          (old @rows).row(other) == folder
+        }
+      }
+    }
+
     _ = @rows.update(id, folder => { folder.filing = filing })
+  }
+}
+
+pub spec fn Folders.differs_only_in_filing(self, before: Folders) -> Bool {
+  every id: Text {
+    @rows.row(id)?.label == before.rows.row(id)?.label
+      and @rows.row(id)?.stage == before.rows.row(id)?.stage
   }
 }
 
@@ -104,6 +143,8 @@ pub fn Folders.refile(edit self, label: Key, filing: Filing) {
 // that's the same one each time, so a lost reply doesn't lose a folder. If a dispute holds that
 // folder back, the station gets others meanwhile.
 pub fn Folders.hand_out(edit self, station: Str) -> Text? {
+  claim if result is some(id) { @rows.row(id)?.stage == some(:out(station)) }
+
   if @first_unreported(station) is some(id) { return id }
   id = try @first_in_queue()
   _ = @rows.update(id, folder => { folder.stage = :out(station) })
@@ -111,10 +152,23 @@ pub fn Folders.hand_out(edit self, station: Str) -> Text? {
 }
 
 pub fn Folders.first_unreported(self, station: Str) -> Text? {
+  claim if result is some(id) {
+    @rows.row(id) is some(folder) and folder.is_unreported_by(station)
+  }
+
   @rows.all_with_key(it => it.unreported, station).limit(1).keys().first()
 }
 
 pub fn Folders.first_in_queue(self) -> Text? {
+  claim if result is some(id) { @rows.row(id) is some(folder) and folder.is_queued() }
+  claim every other: Text {
+    if @rows.row(other) is some(rival) and rival.is_queued() {
+      result is some(id)
+        and @rows.row(id) is some(folder)
+        and folder.filing.accepted <= rival.filing.accepted
+    }
+  }
+
   @rows.all_by(it => it.queue).limit(1).keys().first()
 }
 

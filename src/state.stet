@@ -24,7 +24,11 @@ pub const database = saved_state.Database<State>.new()
 pub fn State.new() -> State { State {} }
 
 pub State is saved_state.Stored {
-  fn rules(_before: State, _after: State, edit _tx: saved_state.Tx) {}
+  fn rules(before: State, after: State, edit tx: saved_state.Tx) {
+    kept_stations =
+      tx.keeps_rule("no folder goes to two stations", after.folders.keeps_stations(before.folders))
+    proved require kept_stations
+  }
 }
 
 // ## Curators
@@ -61,7 +65,13 @@ pub fn State.settle(edit self, key: Key) {
 }
 
 fn State.refile(edit self, labels: [Key]) {
-  for label in labels { @folders.refile(label, @taxonomy.entry(label).filing) }
+  claim @folders.differs_only_in_filing(old @folders)
+
+  for label in labels {
+    invariant @folders.differs_only_in_filing(old @folders)
+
+    @folders.refile(label, @taxonomy.entry(label).filing)
+  }
 }
 
 fn State.check_quotas(self, key: Key) {
