@@ -82,6 +82,8 @@ pub fn Folders.keeps_stations(self, before: Folders) -> Bool {
   })
 }
 
+pub spec fn Folders.row(self, id: Text) -> Folder? { @rows.row(id) }
+
 pub fn Folders.folder(self, id: Str) -> Folder { @rows.get(id) else fail Refusal.missing }
 
 pub fn Folders.count(self, status: Status) -> Int { @rows.count_by(it => it.status, status.name) }

@@ -28,6 +28,21 @@ pub State is saved_state.Stored {
     kept_stations =
       tx.keeps_rule("no folder goes to two stations", after.folders.keeps_stations(before.folders))
     proved require kept_stations
+    proved require if before.is_valid() { after.is_valid() }
+  }
+}
+
+// A new State is valid, and `rules` has every change prove that it stays so.
+spec fn State.is_valid(self) -> Bool { @taxonomy.is_valid() and @is_filed_except([]) }
+
+pub proof fn new_state_is_valid() { claim State {}.is_valid() }
+
+// Whether each folder has its label's filing, apart from those with one of the `stale` labels.
+spec fn State.is_filed_except(self, stale: [Key]) -> Bool {
+  every id: Text {
+    if @folders.row(id) is some(folder) {
+      stale.has(folder.label) or @taxonomy.filing_of(folder.label) == folder.filing
+    }
   }
 }
 
@@ -66,8 +81,10 @@ pub fn State.settle(edit self, key: Key) {
 
 fn State.refile(edit self, labels: [Key]) {
   claim @folders.differs_only_in_filing(old @folders)
+  claim if old @is_filed_except(labels) { @is_filed_except([]) }
 
-  for label in labels {
+  for done, label in labels {
+    invariant if old @is_filed_except(labels) { @is_filed_except(labels[done..]) }
     invariant @folders.differs_only_in_filing(old @folders)
 
     @folders.refile(label, @taxonomy.entry(label).filing)

@@ -1,6 +1,8 @@
 // The synonym table. A name's chain is the name itself, what it's a synonym of, and so on up to an
 // accepted name. Each name records what its chain comes to, so that sorting never has to follow
 // one.
+part chains
+
 import server/store
 import ./names { Key, Name }
 import ./refusal { Refusal }
@@ -16,7 +18,7 @@ pub data Entry {
   synonym_of: Key? = none,
   is_disputed: Bool = false,
   filing: Filing,
-  depth: Int = 0,  // How many links it is from its accepted name.
+  depth: Size = 0,  // How many links it is from its accepted name.
 }
 
 data EntryIndexes { synonym_of: store.Index<Key>, accepted: store.Index<Key> }
@@ -44,8 +46,16 @@ pub fn Taxonomy.count_under(self, accepted: Key) -> Int {
 }
 
 pub fn Taxonomy.chain(self, key: Key) -> List<Key> {
+  claim @is_chain_of(key, result)
+  claim if @is_valid() { result == @chain_of(key) }
+
   var chain: List<Key> = [key], last = copy key
   while @entry(last).synonym_of is some(target) {
+    invariant chain.size > 0 and chain[0] == key and chain[chain.size - 1] == last
+    invariant every i in 1..chain.size { @target_of(chain[i - 1]) == chain[i] }
+
+    invariant if @is_valid() { chain[..chain.size - 1] + @chain_of(last) == @chain_of(key) }
+
     chain.push(target)
     last = target
   }
@@ -55,6 +65,13 @@ pub fn Taxonomy.chain(self, key: Key) -> List<Key> {
 
 // A new name starts out accepted. One that's already known keeps its first spelling.
 pub fn Taxonomy.record(edit self, name: Name) {
+  claim @knows(name.key) and @has_same_links(old self) and @has_same_disputes(old self)
+  claim every key: Key {
+    if (old self).knows(key) { @filing_of(key) == (old self).filing_of(key) }
+  }
+
+  claim if old @is_valid() { @is_valid() }
+
   if @has(name.key) { return }
   filing = Filing { accepted: name.key, is_held: false }
   @entries.insert(name.key, Entry { spelling: name.spelling, filing })
@@ -63,6 +80,21 @@ pub fn Taxonomy.record(edit self, name: Name) {
 // Makes a name a synonym of `target`, or with none, an accepted name. Returns the names whose
 // filing may have changed.
 pub fn Taxonomy.link(edit self, key: Key, target: Key?) -> List<Key> {
+  // **Loops.** A link is refused exactly when it would make one.
+  claim if old @is_valid() {
+    fails == (target is some(next) and (old self).chain_of(next).has(key))
+  }
+
+  claim if succeeds {
+    every name: Key {
+      @target_of(name) == if name == key { target } else { (old self).target_of(name) }
+    }
+  }
+
+  claim @has_same_disputes(old self)
+  claim if old @is_valid() { @is_valid() }
+  claim if succeeds { @lists_changes(old self, result) }
+
   if target is some(next) and @chain(next).has(key) { fail Refusal.cycle }
   @entries.put(key, Entry { ..@entry(key), synonym_of: target })
   @refresh_from(key)
@@ -70,6 +102,14 @@ pub fn Taxonomy.link(edit self, key: Key, target: Key?) -> List<Key> {
 
 // Opens or closes a dispute. Returns the names whose filing may have changed.
 pub fn Taxonomy.set_disputed(edit self, key: Key, is_disputed: Bool) -> List<Key> {
+  claim every name: Key {
+    @is_disputed(name) == if name == key { is_disputed } else { (old self).is_disputed(name) }
+  }
+
+  claim @has_same_links(old self)
+  claim if old @is_valid() { @is_valid() }
+  claim @lists_changes(old self, result)
+
   @entries.put(key, Entry { ..@entry(key), is_disputed })
   @refresh_from(key)
 }
@@ -77,8 +117,19 @@ pub fn Taxonomy.set_disputed(edit self, key: Key, is_disputed: Bool) -> List<Key
 // Works out the filing of a name again, and of every name whose chain passes through it. Returns
 // those names.
 fn Taxonomy.refresh_from(edit self, start: Key) -> List<Key> {
+  claim @has_same_links(old self) and @has_same_disputes(old self)
+  claim if every key: Key { key == start or (old self).is_current(key) } { @is_valid() }
+  claim @lists_changes(old self, result)
+
   var stale: List<Key> = [start], refreshed = List<Key>()
   while stale.pop() is some(key) {
+    invariant if every other: Key { other == start or (old self).is_current(other) } {
+      every other: Key { @is_current(other) or stale.has(other) }
+    }
+
+    invariant @has_same_links(old self) and @has_same_disputes(old self)
+    invariant @lists_changes(old self, refreshed)
+
     @entries.put(key, @refreshed_entry(key))
     stale.append(@entries.all_with_key(it => it.synonym_of, key).keys())
     refreshed.push(key)

@@ -1,0 +1,84 @@
+// What the spec says about chains, and the proof that each name's recorded filing agrees with it.
+part of taxonomy
+
+// ## The spec's terms
+// These read only what curators have recorded, which is the links and the disputes.
+
+pub spec fn Taxonomy.knows(self, key: Key) -> Bool { @entries.row(key) is not none }
+
+pub spec fn Taxonomy.target_of(self, key: Key) -> Key? { @entries.row(key)?.synonym_of }
+
+pub spec fn Taxonomy.is_disputed(self, key: Key) -> Bool { @entries.row(key)?.is_disputed == true }
+
+// Whether `chain` starts at `key`, follows each link in turn, and ends at an accepted name.
+pub spec fn Taxonomy.is_chain_of(self, key: Key, chain: [Key]) -> Bool {
+  chain.size > 0
+    and chain[0] == key
+    and (every i in 1..chain.size { @target_of(chain[i - 1]) == chain[i] })
+    and @target_of(chain[chain.size - 1]) is none
+}
+
+pub spec fn Taxonomy.has_dispute(self, chain: [Key]) -> Bool {
+  any key in chain { @is_disputed(key) }
+}
+
+spec fn Taxonomy.has_same_links(self, before: Taxonomy) -> Bool {
+  every key: Key { @target_of(key) == before.target_of(key) }
+}
+
+spec fn Taxonomy.has_same_disputes(self, before: Taxonomy) -> Bool {
+  every key: Key { @is_disputed(key) == before.is_disputed(key) }
+}
+
+// ## Valid tables
+
+pub spec fn Taxonomy.filing_of(self, key: Key) -> Filing? { @entries.row(key)?.filing }
+
+spec fn Taxonomy.depth_of(self, key: Key) -> Int { @entries.row(key)?.depth else 0 }
+
+// Whether a name's filing and depth follow from those of the next name in its chain.
+spec fn Taxonomy.is_current(self, key: Key) -> Bool {
+  entry = @entries.row(key) else return true
+  target = entry.synonym_of
+    else return entry.depth == 0
+      and entry.filing.accepted == key
+      and entry.filing.is_held == entry.is_disputed
+
+  next = @entries.row(target) else return false
+  entry.depth == next.depth + 1
+    and entry.filing.accepted == next.filing.accepted
+    and entry.filing.is_held == (entry.is_disputed or next.filing.is_held)
+}
+
+// Every link leads to a smaller depth, so a valid table has no loops.
+pub spec fn Taxonomy.is_valid(self) -> Bool {
+  every key: Key { @is_current(key) }
+}
+
+// Whether `changed` has every name whose filing isn't what it was `before`.
+pub spec fn Taxonomy.lists_changes(self, before: Taxonomy, changed: [Key]) -> Bool {
+  every key: Key { changed.has(key) or @filing_of(key) == before.filing_of(key) }
+}
+
+// ## Chains
+
+pub spec fn Taxonomy.chain_of(self, key: Key) -> [Key] {
+  decreases @depth_of(key)
+
+  target = @target_of(key) else return [key]
+  if @depth_of(target) < @depth_of(key) { [key] + @chain_of(target) } else { [key] }
+}
+
+pub spec fn Taxonomy.accepted_name(self, key: Key) -> Key { @chain_of(key).last() else key }
+
+// Following synonyms from any name ends at an accepted name. The name's filing has that one, and is
+// held exactly when the chain passes through a disputed name.
+pub proof fn chain_ends_at_filing(taxonomy: Taxonomy, key: Key) {
+  require taxonomy.is_valid() and taxonomy.knows(key)
+  claim taxonomy.is_chain_of(key, taxonomy.chain_of(key))
+  claim taxonomy.filing_of(key)?.accepted == taxonomy.accepted_name(key)
+  claim taxonomy.filing_of(key)?.is_held == taxonomy.has_dispute(taxonomy.chain_of(key))
+  decreases taxonomy.depth_of(key)
+
+  if taxonomy.target_of(key) is some(target) { chain_ends_at_filing(taxonomy, target) }
+}
