@@ -24,6 +24,9 @@ pub data Folder {
 }
 
 pub fn Folder.station(self) -> Text? {
+  claim (result is none) == (@stage is :waiting)
+  claim if @stage is :out(holder) | :finished(holder, _) { result == holder }
+
   match @stage {
     :waiting => none
     :out(station) | :finished(station, _) => station
@@ -145,8 +148,6 @@ pub spec fn Folders.differs_only_in_filing(self, before: Folders) -> Bool {
 // that's the same one each time, so a lost reply doesn't lose a folder. If a dispute holds that
 // folder back, the station gets others meanwhile.
 pub fn Folders.hand_out(edit self, station: Str) -> Text? {
-  claim if result is some(id) { @rows.row(id)?.stage == some(:out(station)) }
-
   if @first_unreported(station) is some(id) { return id }
   id = try @first_in_queue()
   _ = @rows.update(id, folder => { folder.stage = :out(station) })

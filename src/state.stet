@@ -2,7 +2,7 @@
 // discarded if it fails.
 import server/saved_state
 import server/store
-import ./folders { Folders, Outcome }
+import ./folders { Folder, Folders, Outcome }
 import ./names { Key, Name }
 import ./refusal { Refusal }
 import ./taxonomy { Taxonomy }
@@ -99,7 +99,58 @@ fn State.check_quotas(self, key: Key) {
 
 // ## Stations
 
-pub fn State.hand_out(edit self, station: Str) -> Text? { @folders.hand_out(station) }
+// These three go by the links and disputes themselves, and not by any recorded filing.
+spec fn State.is_held_back(self, folder: Folder) -> Bool {
+  @taxonomy.has_dispute(@taxonomy.chain_of(folder.label))
+}
+
+spec fn State.is_ready(self, folder: Folder) -> Bool {
+  folder.stage is :waiting and not @is_held_back(folder)
+}
+
+spec fn State.sort_key(self, folder: Folder) -> (Text, Text, Text) {
+  name = @taxonomy.accepted_name(folder.label)
+  (name.family, name.genus, name.epithet)
+}
+
+pub fn State.hand_out(edit self, station: Str) -> Text? {
+  spec before = old self
+
+  // **One station.** The folder was nobody else's, and is now this station's.
+  claim if result is some(id) {
+    before.folders.row(id) is some(was)
+      and (was.stage is :waiting or was.stage == :out(station))
+      and @folders.row(id)?.stage == some(:out(station))
+  }
+
+  // **Disputes.** No name in its chain is disputed.
+  claim if before.is_valid() and result is some(id) {
+    before.folders.row(id) is some(folder) and not before.is_held_back(folder)
+  }
+
+  // **Order.** If any folder is ready, the station gets one. One that leaves the queue sorts no
+  // later than any other that's ready.
+  claim every other: Text {
+    if before.is_valid() and before.folders.row(other) is some(rival) and before.is_ready(rival) {
+      result is some(id)
+        and before.folders.row(id) is some(folder)
+        and (folder.stage is :out(_) or before.sort_key(folder) <= before.sort_key(rival))
+    }
+  }
+
+  prove every id: Text {
+    if @is_valid() and @folders.row(id) is some(folder) {
+      folder.filing.is_held == @is_held_back(folder)
+        and folder.filing.accepted == @taxonomy.accepted_name(folder.label)
+    }
+  } by {
+    if @is_valid() and @folders.row(id) is some(folder) {
+      taxonomy.chain_ends_at_filing(@taxonomy, folder.label)
+    }
+  }
+
+  @folders.hand_out(station)
+}
 
 pub fn State.report(edit self, id: Str, station: Str, outcome: Outcome) {
   @folders.report(id, station, outcome)
