@@ -122,7 +122,6 @@ pub fn Folders.refile(edit self, label: Key, filing: Filing) {
 
   ids = @rows.all_with_key(it => it.label, label).keys()
   for done, id in ids {
-    invariant @differs_only_in_filing(old self)
     invariant every other: Text {
       if @rows.row(other) is some(folder) {
         if folder.label == label {

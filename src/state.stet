@@ -85,7 +85,6 @@ fn State.refile(edit self, labels: [Key]) {
 
   for done, label in labels {
     invariant if old @is_filed_except(labels) { @is_filed_except(labels[done..]) }
-    invariant @folders.differs_only_in_filing(old @folders)
 
     @folders.refile(label, @taxonomy.entry(label).filing)
   }
@@ -138,6 +137,7 @@ pub fn State.hand_out(edit self, station: Str) -> Text? {
     }
   }
 
+  // The indexes go by each folder's filing, so show that it agrees with the folder's chain.
   prove every id: Text {
     if @is_valid() and @folders.row(id) is some(folder) {
       folder.filing.is_held == @is_held_back(folder)

@@ -52,8 +52,6 @@ pub fn Taxonomy.chain(self, key: Key) -> List<Key> {
   var chain: List<Key> = [key], last = copy key
   while @entry(last).synonym_of is some(target) {
     invariant chain.size > 0 and chain[0] == key and chain[chain.size - 1] == last
-    invariant every i in 1..chain.size { @target_of(chain[i - 1]) == chain[i] }
-
     invariant if @is_valid() { chain[..chain.size - 1] + @chain_of(last) == @chain_of(key) }
 
     chain.push(target)
