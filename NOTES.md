@@ -11,3 +11,17 @@
 3. No station is given a folder whose chain passes through a disputed name, and closing the dispute lets the folder go.
 4. The folder that leaves the queue is the first by accepted family, genus and epithet, whatever their case or hybrid signs.
 5. Nothing that the server has confirmed is lost, even if a station drops or the power fails.
+
+## Other rules
+- Folders with the same accepted name go out in order of id, compared byte by byte.
+- A folder's id is 1 to 64 ASCII letters, digits or any of `-_./:`, and its case counts.
+- A name is exactly three words, with no author or subspecies. Each has up to 64 bytes of letters, digits, hyphens, periods, apostrophes and hybrid signs.
+- The hybrid sign is `×`, or an `x` that stands alone. Names that differ only in case or hybrid signs are the same name, which is always shown as it was first spelled.
+- Accents count. An accented letter sorts after the plain one and before the next, so `ë` comes between `ez` and `f`.
+- `ADD`, `SYNONYM` and `DISPUTE` record any name that's new, as an accepted one. Names are never removed.
+- Only `SETTLE` closes a dispute. Linking or accepting the name doesn't.
+- An accepted name can have 10,000 names under it, counting itself, and 25,000 folders, counting those that are done. An edit that would pass either gets `ERR crowded`.
+- Waiting stations are served in the order that they asked. One that disconnects, or closes its sending side, loses its place.
+- A station has one connection at a time, and a second gets `ERR busy`.
+- A station has one unreported folder at a time, apart from any that a dispute held back while it was out. It gets those again, ahead of the queue, once they're released.
+- A report can be repeated, but not changed.
