@@ -22,6 +22,24 @@ pub fn request(edit state: State, line: Str) -> Text {
   }
 }
 
+// Runs a station's request in the same way. `NEXT` doesn't wait.
+pub fn station_request(edit state: State, station: Str, line: Str) -> Text {
+  {
+    match protocol.parse(line) {
+      :next(_) => commands.hand_out(edit state, station) else "NONE"
+      :report(id, outcome) => {
+        var draft = copy state
+        draft.report(id, station, outcome)
+        state = draft
+        "OK"
+      }
+      :query(_) | :edit_herbarium(_) => panic("that's a curator's request")
+    }
+  } catch reason {
+    "ERR {reason.name}"
+  }
+}
+
 pub fn state_after(lines: [Str]) -> State {
   var state = State.new()
   for line in lines { expect request(edit state, line) == "OK" }
