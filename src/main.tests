@@ -1,8 +1,9 @@
 // These tests run the real main on a simulated network, disk and clock.
 import tasks
 import server/scenarios {
-  checkpoint, close, power_loss, send_sigterm, set_disk_fault, start, wait, write_bytes,
+  checkpoint, close, kill, power_loss, send_sigterm, set_disk_fault, start, wait, write_bytes,
 }
+import ./model { opening_steps, Model, Outcome, Plant, Step }
 
 with scenarios
 
@@ -276,5 +277,82 @@ test "a folder isn't sent while the disk is full" {
 
     set_disk_fault(:ok)
     expect send("s2", "NEXT") == "OK F1 A b c = A b c"
+  })
+}
+
+// ## The server against the model
+
+type Stop = crash | power_failure | shutdown
+type Event = step(Step) | restart(Stop)
+type Events = List<Event> where it.size <= 12
+
+fn send_step(step: Step) -> Text { send(step.station()?.name else "ann", step.line()) }
+
+// Signs the model's stations in, and takes `steps` in both the server and a new model.
+fn model_after(steps: [Step]) -> Model {
+  for station in ["s1", "s2"] { sign_in(station) }
+  var model = Model.new()
+  for step in steps { expect send_step(step) == model.take_step(step) }
+  model
+}
+
+fn restart(stop: Stop) {
+  match stop {
+    :crash => kill()
+    :power_failure => power_loss()
+    :shutdown => send_sigterm()
+  }
+
+  start([])
+  for name in ["ann", "s1", "s2"] { reconnect(name) }
+}
+
+fn view_of_model(model: Model) -> Text { model.queries().map(((_, reply)) => reply).join("\n") }
+
+fn view_of_server(model: Model) -> Text {
+  send("ann", model.queries().map(((query, _)) => query).join("\n"))
+}
+
+test "the server agrees with the model, however often it's restarted" (
+  labels: [Plant; 5],
+  outcome: Outcome,
+  events: Events,
+) {
+  with_server(() => {
+    var model = model_after(opening_steps(labels, outcome))
+    for event in events {
+      match event {
+        :step(step) => expect send_step(step) == model.take_step(step)
+        :restart(stop) => restart(stop)
+      }
+
+      expect view_of_server(model) == view_of_model(model)
+    }
+  })
+}
+
+test "whatever fails, a request is carried out in full or not at all, and a confirmed one is kept" {
+  set_time_limit(120s)
+
+  // The waiting folders have the labels 2, 3 and 4. Each of these steps changes something.
+  setup =
+    opening_steps([0, 1, 2, 3, 4], :damaged) + [:synonym(2, 3, :plain, :plain), :dispute(3, :plain)]
+  step = each<Step>(
+    :add(7, 5, :plain),
+    :remove(1),
+    :synonym(3, 5, :plain, :plain),
+    :accept(2, :plain),
+    :settle(3, :plain),
+    :report(:s2, 0, :imaged),
+  )
+  with_server(() => {
+    var model = model_after(setup)
+    before = view_of_model(model)
+    expect model.take_step(step) == "OK" and view_of_model(model) != before
+    reply = simulate(() => send_step(step))
+
+    restart(:power_failure)
+    view = view_of_server(model)
+    expect view == view_of_model(model) or (view == before and reply is "" | "ERR down")
   })
 }

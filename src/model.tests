@@ -4,11 +4,11 @@ import ./samples { request, station_request }
 import ./state { State }
 
 // With so few names, folders and stations, random steps often involve the same ones.
-type Plant = Int where 0 <= it < 6
-type Spelling = plain | capitals | hybrid
-type Slot = Int where 0 <= it < 8
-type Station = s1 | s2
-type Outcome = imaged | damaged
+pub type Plant = Int where 0 <= it < 6
+pub type Spelling = plain | capitals | hybrid
+pub type Slot = Int where 0 <= it < 8
+pub type Station = s1 | s2
+pub type Outcome = imaged | damaged
 
 // These are in taxonomic order, so the model compares plants by number.
 const plants: List<(Text, Text, Text)> = [
@@ -34,7 +34,7 @@ fn typed(plant: Plant, spelling: Spelling = :plain) -> Text {
   }
 }
 
-type Step =
+pub type Step =
   | add(Slot, Plant, Spelling)
   | remove(Slot)
   | synonym(Plant, Plant, Spelling, Spelling)
@@ -44,7 +44,7 @@ type Step =
   | next(Station)
   | report(Station, Slot, Outcome)
 
-fn Step.line(self) -> Text {
+pub fn Step.line(self) -> Text {
   match self {
     :add(slot, plant, spelling) => "ADD {ids[slot]} {typed(plant, spelling)}"
     :remove(slot) => "REMOVE {ids[slot]}"
@@ -59,7 +59,7 @@ fn Step.line(self) -> Text {
 }
 
 // Returns the station that takes this step, or none if a curator does.
-fn Step.station(self) -> Station? {
+pub fn Step.station(self) -> Station? {
   if self is :next(station) | :report(station, _, _) { station } else { none }
 }
 
@@ -67,15 +67,17 @@ fn Step.station(self) -> Station? {
 
 data ModelFolder { label: Plant, station: Station? = none, outcome: Outcome? = none }
 
-type Model {
+pub type Model {
   spellings: Map<Plant, Text> = Map(),  // Each name that's known, as it's shown.
   synonyms: Map<Plant, Plant> = Map(),
   disputed: Set<Plant> = Set(),
   folders: Map<Slot, ModelFolder> = Map(),
 }
 
+pub fn Model.new() -> Model { Model {} }
+
 // Takes a step, and returns the reply that it should get.
-fn Model.take_step(edit self, step: Step) -> Text {
+pub fn Model.take_step(edit self, step: Step) -> Text {
   match step {
     :add(slot, plant, spelling) => {
       if @folders.has(slot) { return "ERR exists" }
@@ -177,7 +179,7 @@ fn Model.chain_reply(self, plant: Plant) -> Text {
 fn listing(lines: List<Text>) -> Text { (["OK {lines.size}"] + lines).join("\n") }
 
 // Returns queries that show all there is to see, each with the reply that it should get.
-fn Model.queries(self) -> List<(Text, Text)> {
+pub fn Model.queries(self) -> List<(Text, Text)> {
   counts = statuses.map(status => "{status}={@with_status(status).size}")
   var queries: List<(Text, Text)> = [("COUNT", "OK {counts.join(" ")}")]
   for plant in 0..6 {
@@ -201,7 +203,7 @@ fn Model.queries(self) -> List<(Text, Text)> {
 
 // Random steps seldom name a folder that's out, so a run starts with one that's been reported, one
 // that's out, and three more.
-fn opening_steps(labels: [Plant; 5], outcome: Outcome) -> List<Step> {
+pub fn opening_steps(labels: [Plant; 5], outcome: Outcome) -> List<Step> {
   [
     :add(4, labels[0], :plain),
     :next(:s1),
@@ -240,7 +242,7 @@ test "after every step, the reply, the queries and the queue are the same as the
   outcome: Outcome,
   steps: List<Step>,
 ) {
-  var state = State.new(), model = Model {}
+  var state = State.new(), model = Model.new()
   for step in opening_steps(labels, outcome) { take_step(edit state, edit model, step) }
   for step in steps {
     take_step(edit state, edit model, step)
