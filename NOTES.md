@@ -17,7 +17,8 @@
 - A folder's id is 1 to 64 ASCII letters, digits or any of `-_./:`, and its case counts.
 - A name is exactly three words, with no author or subspecies. Each has up to 64 bytes of letters, digits, hyphens, periods, apostrophes and hybrid signs.
 - The hybrid sign is `×`, or an `x` that stands alone. Names that differ only in case or hybrid signs are the same name, which is always shown as it was first spelled.
-- Accents count. An accented letter sorts after the plain one and before the next, so `ë` comes between `ez` and `f`.
+- Accents count. An accented letter sorts after the plain one and before the next, so `ë` comes between `ez` and `f`. Outside the Latin alphabet the accent sorts ahead of any letter, so `ά` comes between `α` and `αα`.
+- Case follows Unicode's default rules, which pair `I` with `i`. So the Turkish `ı` is a letter apart from both.
 - `ADD`, `SYNONYM` and `DISPUTE` record any name that's new, as an accepted one. Names are never removed.
 - Only `SETTLE` closes a dispute. Linking or accepting the name doesn't.
 - An accepted name can have 10,000 names under it, counting itself, and 25,000 folders, counting those that are done. An edit that would pass either gets `ERR crowded`.
