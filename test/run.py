@@ -93,18 +93,51 @@ def check_largest_group():
     curator.expect(f"SYNONYM {root} = {leaf}", "ERR cycle")
     curator.expect(f"SYNONYM One more name = {root}", "ERR crowded")
     curator.expect(f"ADD one-more {leaf}", "ERR crowded")
-    curator.expect(f"DISPUTE {root}")
+
+
+def check_joining_groups():
+    """Cuts the largest group in two, and joins it again with a folder or a name too many."""
+    curator, middle, leaf = Client(), long_name(MAX_NAMES // 2), long_name(MAX_NAMES - 1)
+    join = f"SYNONYM {middle} = {long_name(MAX_NAMES // 2 - 1)}"
+    curator.expect(f"ACCEPT {middle}")
+
+    # A folder that's done still counts.
+    station = Client("STATION", STATIONS[0])
+    station.expect(f"IMAGED {station.ask('NEXT').split()[1]}")
+    curator.expect(f"ADD one-more {leaf}")
+    curator.expect(join, "ERR crowded")
+    curator.expect("FOLDER one-more", f"OK one-more waiting - {leaf} = {middle}")
+    curator.expect("REMOVE one-more")
+
+    curator.expect(f"SYNONYM One more name = {leaf}")
+    curator.expect(join, "ERR crowded")
+    curator.expect("ACCEPT One more name")
+    curator.expect(join)
+
+
+def check_largest_changes():
+    """Each edit after the first refiles all of the group, or nearly, and has to fit in one change."""
+    curator, root, leaf = Client(), long_name(0), long_name(MAX_NAMES - 1)
+    curator.expect(f"ACCEPT {leaf}")
+    curator.expect(f"SYNONYM {root} = {leaf}")
+    curator.expect(f"FOLDER {1:064}", f"OK {1:064} waiting - {long_name(1)} = {leaf}")
+    curator.expect(f"DISPUTE {leaf}")
 
 
 server = start_server()
 try:
     check_many_stations()
     check_largest_group()
+    check_joining_groups()
+    check_largest_changes()
 
     server.kill()
     server.wait()
     server = start_server()
-    Client().expect("COUNT", f"OK waiting=0 held={MAX_FOLDERS} out=0 imaged=500 damaged=0")
+    curator = Client()
+    curator.expect("COUNT", f"OK waiting=0 held={MAX_FOLDERS - 1} out=0 imaged=501 damaged=0")
+    curator.expect(f"SETTLE {long_name(MAX_NAMES - 1)}")
+    curator.expect("COUNT", f"OK waiting={MAX_FOLDERS - 1} held=0 out=0 imaged=501 damaged=0")
 
     server.terminate()
     assert server.wait(30) == 0, "the server didn't stop cleanly"
