@@ -85,6 +85,30 @@ pub fn Folders.keeps_stations(self, before: Folders) -> Bool {
   })
 }
 
+// Whether every folder that was there `before` still has its label, unless it's been removed.
+pub fn Folders.keeps_labels(self, before: Folders) -> Bool {
+  @rows.all_changes(before.rows, (_, was, now) => {
+    was is none or now is none or now?.label == was?.label
+  })
+}
+
+// Whether every folder has stayed at its stage or gone on to the next. A report is final.
+pub fn Folders.moves_forward(self, before: Folders) -> Bool {
+  @rows.all_changes(before.rows, (_, was, now) => match (was?.stage, now?.stage) {
+    (none, some(:waiting))
+      | (some(:waiting), none | some(:out(_)))
+      | (some(:out(_)), some(:finished(_, _))) => true
+    (old_stage, new_stage) => old_stage == new_stage
+  })
+}
+
+// Whether the only folder that has got a station, if any, is the one that was first in the queue.
+pub fn Folders.follows_queue(self, before: Folders) -> Bool {
+  @rows.all_changes(before.rows, (id, was, now) => {
+    was?.station() is not none or now?.station() is none or before.first_in_queue() == id
+  })
+}
+
 pub spec fn Folders.row(self, id: Text) -> Folder? { @rows.row(id) }
 
 pub fn Folders.folder(self, id: Str) -> Folder { @rows.get(id) else fail Refusal.missing }

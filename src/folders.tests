@@ -1,23 +1,79 @@
-// The commands never break the rule about stations, so these tests break it on purpose.
+// The commands never break the rules on a change, so these tests break them on purpose.
 
-// Returns whether the rule allows this edit, after station s1 was handed the folder F1.
-fn is_allowed(make_edit: fn(edit Folders) fails Refusal) -> Bool {
-  label = Key { family: "rosaceae", genus: "rosa", epithet: "canina" }
-  var before = Folders.new()
-  before.add("F1", label, Filing { accepted: label, is_held: false })
-  expect before.hand_out("s1") == "F1"
+fn rose(epithet: Str) -> Key { Key { family: "rosaceae", genus: "rosa", epithet } }
 
+// Each folder's id says where it is. Station s1 has the first two.
+fn sample_folders() -> Folders {
+  var folders = Folders.new()
+  for (id, epithet) in [
+    ("done", "b"),
+    ("out", "c"),
+    ("first", "d"),
+    ("second", "e"),
+    ("held", "a"),
+  ] {
+    folders.add(id, rose(epithet), Filing { accepted: rose(epithet), is_held: id == "held" })
+  }
+
+  expect folders.hand_out("s1") == "done"
+  folders.report("done", "s1", :imaged)
+  expect folders.hand_out("s1") == "out"
+  folders
+}
+
+// Returns the rules that an edit to the sample breaks.
+fn broken_rules(make_edit: fn(edit Folders) fails Refusal) -> Text {
+  before = sample_folders()
   var after = copy before
   make_edit(edit after)
-  after.keeps_stations(before)
+  rules = [
+    ("stations", after.keeps_stations(before)),
+    ("labels", after.keeps_labels(before)),
+    ("forward", after.moves_forward(before)),
+    ("queue", after.follows_queue(before)),
+  ]
+  rules.filter(rule => not rule.1).map(rule => rule.0).join(" ")
+}
+
+fn broken_by_move(id: Str, stage: Stage) -> Text {
+  broken_rules(folders => {
+    _ = folders.rows.update(id, folder => { folder.stage = stage })
+  })
 }
 
 test "a folder that's out can be reported, but can't be put back, passed on or removed" {
-  expect is_allowed(folders => folders.report("F1", "s1", :imaged))
-  expect not is_allowed(folders => folders.rows.remove("F1"))
+  expect broken_rules(folders => folders.report("out", "s1", :imaged)) == ""
+  expect broken_rules(folders => folders.rows.remove("out")) == "stations forward"
+  expect broken_by_move("out", :waiting) == "stations forward"
+  expect broken_by_move("out", :out("s2")) == "stations forward"
+  expect broken_by_move("out", :finished("s2", :imaged)) == "stations"
+}
 
-  stage = each<Stage>(:waiting, :out("s2"), :finished("s2", :imaged))
-  expect not is_allowed(folders => {
-    _ = folders.rows.update("F1", folder => { folder.stage = stage })
-  })
+test "a report can be repeated, but not changed or taken back" {
+  expect broken_rules(folders => folders.report("done", "s1", :imaged)) == ""
+  expect broken_by_move("done", :out("s1")) == "forward"
+  expect broken_by_move("done", :finished("s1", :damaged)) == "forward"
+  expect broken_rules(folders => folders.rows.remove("done")) == "stations forward"
+}
+
+test "a folder can be refiled, but not relabeled" {
+  id = each("done", "out", "first", "held")
+  filing = Filing { accepted: rose("z"), is_held: true }
+  expect broken_rules(folders => folders.refile(folders.folder(id).label, filing)) == ""
+  expect broken_rules(folders => {
+    _ = folders.rows.update(id, folder => { folder.label = rose("z") })
+  }) == "labels"
+}
+
+test "only the first folder in the queue can leave it, and it can't skip being out" {
+  expect broken_by_move("first", :out("s2")) == ""
+  expect broken_by_move(each("second", "held"), :out("s2")) == "queue"
+  expect broken_by_move("first", :finished("s2", :imaged)) == "forward"
+}
+
+test "a folder can only be added as a waiting one" {
+  (stage, broken) = each<(Stage, Text)>((:waiting, ""), (:out("s2"), "forward queue"))
+  expect broken_rules(folders => {
+    folders.rows.insert("new", Folder { ..folders.folder("first"), stage })
+  }) == broken
 }

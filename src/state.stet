@@ -28,6 +28,18 @@ pub State is saved_state.Stored {
     kept_stations =
       tx.keeps_rule("no folder goes to two stations", after.folders.keeps_stations(before.folders))
     proved require kept_stations
+
+    kept_labels = tx.keeps_rule("a label never changes", after.folders.keeps_labels(before.folders))
+    proved require kept_labels
+
+    kept_stages =
+      tx.keeps_rule("a folder only moves forward", after.folders.moves_forward(before.folders))
+    proved require kept_stages
+
+    kept_order =
+      tx.keeps_rule("no folder jumps the queue", after.folders.follows_queue(before.folders))
+    proved require kept_order
+
     proved require if before.is_valid() { after.is_valid() }
   }
 }
