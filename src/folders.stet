@@ -111,6 +111,16 @@ pub fn Folders.follows_queue(self, before: Folders) -> Bool {
 
 pub spec fn Folders.row(self, id: Text) -> Folder? { @rows.row(id) }
 
+pub spec fn Folders.differs_only_at(self, before: Folders, id: Text) -> Bool {
+  every other: Text { other == id or @row(other) == before.row(other) }
+}
+
+pub spec fn Folders.differs_only_in_stage_of(self, before: Folders, id: Text) -> Bool {
+  @differs_only_at(before, id)
+    and @row(id)?.label == before.row(id)?.label
+    and @row(id)?.filing == before.row(id)?.filing
+}
+
 pub fn Folders.folder(self, id: Str) -> Folder { @rows.get(id) else fail Refusal.missing }
 
 pub fn Folders.count(self, status: Status) -> Int { @rows.count_by(it => it.status, status.name) }
@@ -182,6 +192,12 @@ pub fn Folders.first_unreported(self, station: Str) -> Text? {
     @rows.row(id) is some(folder) and folder.is_unreported_by(station)
   }
 
+  claim every other: Text {
+    if @rows.row(other) is some(rival) and rival.is_unreported_by(station) {
+      result is some(id) and id <= other
+    }
+  }
+
   @rows.all_with_key(it => it.unreported, station).limit(1).keys().first()
 }
 
@@ -191,11 +207,13 @@ pub fn Folders.first_in_queue(self) -> Text? {
     if @rows.row(other) is some(rival) and rival.is_queued() {
       result is some(id)
         and @rows.row(id) is some(folder)
-        and folder.filing.accepted <= rival.filing.accepted
+        and (folder.filing.accepted, id) <= (rival.filing.accepted, other)
     }
   }
 
-  @rows.all_by(it => it.queue).limit(1).keys().first()
+  // A proof only knows that ties come in order of id when the walk is over a single key.
+  first = try @rows.all_by(it => it.queue).limit(1).values().first()
+  @rows.all_with_key(it => it.queue, first.filing.accepted).limit(1).keys().first()
 }
 
 // A report may be repeated, in case its reply was lost.

@@ -119,9 +119,9 @@ spec fn State.is_ready(self, folder: Folder) -> Bool {
   folder.stage is :waiting and not @is_held_back(folder)
 }
 
-spec fn State.sort_key(self, folder: Folder) -> (Text, Text, Text) {
+spec fn State.sort_key(self, id: Text, folder: Folder) -> (Text, Text, Text, Text) {
   name = @taxonomy.accepted_name(folder.label)
-  (name.family, name.genus, name.epithet)
+  (name.family, name.genus, name.epithet, id)
 }
 
 pub fn State.hand_out(edit self, station: Str) -> Text? {
@@ -140,13 +140,32 @@ pub fn State.hand_out(edit self, station: Str) -> Text? {
   }
 
   // **Order.** If any folder is ready, the station gets one. One that leaves the queue sorts no
-  // later than any other that's ready.
+  // later than any other that's ready, with ties going by id.
   claim every other: Text {
     if before.is_valid() and before.folders.row(other) is some(rival) and before.is_ready(rival) {
       result is some(id)
         and before.folders.row(id) is some(folder)
-        and (folder.stage is :out(_) or before.sort_key(folder) <= before.sort_key(rival))
+        and (folder.stage is :out(_)
+          or before.sort_key(id, folder) <= before.sort_key(other, rival))
     }
+  }
+
+  // **No folder is left behind.** A station gets nothing new while it has a folder to report,
+  // unless a dispute holds that back.
+  claim every other: Text {
+    if before.is_valid()
+        and before.folders.row(other) is some(own)
+        and own.stage == :out(station)
+        and not before.is_held_back(own) {
+      result is some(id) and id <= other and before.folders.row(id)?.stage == some(:out(station))
+    }
+  }
+
+  // **Nothing else changes.**
+  claim identical(@taxonomy, before.taxonomy)
+  claim match result {
+    some(id) => @folders.differs_only_in_stage_of(before.folders, id)
+    none => identical(@folders, before.folders)
   }
 
   // The indexes go by each folder's filing, so show that it agrees with the folder's chain.
@@ -165,5 +184,20 @@ pub fn State.hand_out(edit self, station: Str) -> Text? {
 }
 
 pub fn State.report(edit self, id: Str, station: Str, outcome: Outcome) {
+  spec before = old self
+
+  // A report is accepted exactly when the folder is out with that station, or it's a repeat.
+  claim succeeds
+    == (before.folders.row(id)?.stage == some(:out(station))
+      or before.folders.row(id)?.stage == some(:finished(station, outcome)))
+
+  claim identical(@taxonomy, before.taxonomy)
+  claim if succeeds {
+    @folders.row(id)?.stage == some(:finished(station, outcome))
+      and @folders.differs_only_in_stage_of(before.folders, id)
+  } else {
+    identical(@folders, before.folders)
+  }
+
   @folders.report(id, station, outcome)
 }
