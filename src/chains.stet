@@ -2,9 +2,11 @@
 part of taxonomy
 
 // ## The spec's terms
-// These read only what curators have recorded, which is the links and the disputes.
+// These read only what curators have recorded, which is the names, the links and the disputes.
 
 pub spec fn Taxonomy.knows(self, key: Key) -> Bool { @entries.row(key) is not none }
+
+pub spec fn Taxonomy.spelling_of(self, key: Key) -> Text? { @entries.row(key)?.spelling }
 
 pub spec fn Taxonomy.target_of(self, key: Key) -> Key? { @entries.row(key)?.synonym_of }
 
@@ -22,12 +24,38 @@ pub spec fn Taxonomy.has_dispute(self, chain: [Key]) -> Bool {
   any key in chain { @is_disputed(key) }
 }
 
-spec fn Taxonomy.has_same_links(self, before: Taxonomy) -> Bool {
+pub spec fn Taxonomy.has_same_names(self, before: Taxonomy) -> Bool {
+  every key: Key { @spelling_of(key) == before.spelling_of(key) }
+}
+
+pub spec fn Taxonomy.has_same_links(self, before: Taxonomy) -> Bool {
   every key: Key { @target_of(key) == before.target_of(key) }
 }
 
-spec fn Taxonomy.has_same_disputes(self, before: Taxonomy) -> Bool {
+pub spec fn Taxonomy.has_same_disputes(self, before: Taxonomy) -> Bool {
   every key: Key { @is_disputed(key) == before.is_disputed(key) }
+}
+
+// Whether the names are those from `before`, and any of `typed` that are new, as first spelled.
+pub spec fn Taxonomy.adds_names(self, before: Taxonomy, typed: [Name]) -> Bool {
+  every key: Key {
+    @spelling_of(key)
+      == (before.spelling_of(key) else typed.first_where(name => name.key == key)?.spelling)
+  }
+}
+
+// Whether `key` now links to `target`, and every other link is as it was `before`.
+pub spec fn Taxonomy.sets_link(self, before: Taxonomy, key: Key, target: Key?) -> Bool {
+  every name: Key {
+    @target_of(name) == if name == key { target } else { before.target_of(name) }
+  }
+}
+
+// The same for a dispute.
+pub spec fn Taxonomy.sets_dispute(self, before: Taxonomy, key: Key, is_open: Bool) -> Bool {
+  every name: Key {
+    @is_disputed(name) == if name == key { is_open } else { before.is_disputed(name) }
+  }
 }
 
 // ## Valid tables
@@ -81,4 +109,13 @@ pub proof fn chain_ends_at_filing(taxonomy: Taxonomy, key: Key) {
   decreases taxonomy.depth_of(key)
 
   if taxonomy.target_of(key) is some(target) { chain_ends_at_filing(taxonomy, target) }
+}
+
+// A chain depends only on the links.
+pub proof fn same_links_same_chain(first: Taxonomy, second: Taxonomy, key: Key) {
+  require first.is_valid() and second.is_valid() and second.has_same_links(first)
+  claim second.chain_of(key) == first.chain_of(key)
+  decreases first.depth_of(key)
+
+  if first.target_of(key) is some(target) { same_links_same_chain(first, second, target) }
 }

@@ -59,34 +59,90 @@ spec fn State.is_filed_except(self, stale: [Key]) -> Bool {
 }
 
 // ## Curators
+// Each edit's claims say when it's refused, and what becomes of the names, the links, the disputes
+// and the folders. One that's refused as `crowded` has been made in full on the draft.
 
 pub fn State.add_folder(edit self, id: Str, label: Name) {
+  spec before = old self
+  claim if before.folders.row(id) is not none {
+    fails :exists
+  } else {
+    (succeeds or fails :crowded)
+      and @folders.row(id)?.label == label.key
+      and @folders.row(id)?.stage == some(:waiting)
+  }
+
+  claim @folders.differs_only_at(before.folders, id)
+  claim @taxonomy.adds_names(before.taxonomy, [label])
+  claim @taxonomy.has_same_links(before.taxonomy) and @taxonomy.has_same_disputes(before.taxonomy)
+
   @taxonomy.record(label)
   @folders.add(id, label.key, @taxonomy.entry(label.key).filing)
   @check_quotas(label.key)
 }
 
-pub fn State.remove_folder(edit self, id: Str) { @folders.remove(id) }
+pub fn State.remove_folder(edit self, id: Str) {
+  spec before = old self
+  claim succeeds == (before.folders.row(id)?.stage == some(:waiting))
+  claim if succeeds { @folders.row(id) is none }
+  claim @folders.differs_only_at(before.folders, id) and identical(@taxonomy, before.taxonomy)
+
+  @folders.remove(id)
+}
 
 pub fn State.make_synonym(edit self, name: Name, target: Name) {
+  spec before = old self
+  claim if before.is_valid() {
+    (fails :cycle) == before.taxonomy.chain_of(target.key).has(name.key)
+  }
+
+  claim if not fails :cycle {
+    (succeeds or fails :crowded) and @taxonomy.sets_link(before.taxonomy, name.key, target.key)
+  }
+
+  claim @taxonomy.adds_names(before.taxonomy, [name, target])
+  claim @taxonomy.has_same_disputes(before.taxonomy)
+  claim @folders.differs_only_in_filing(before.folders)
+
   @taxonomy.record(name)
   @taxonomy.record(target)
+  proof if before.is_valid() {
+    taxonomy.same_links_same_chain(before.taxonomy, @taxonomy, target.key)
+  }
+
   @refile(@taxonomy.link(name.key, target.key))
   @check_quotas(name.key)
 }
 
 pub fn State.accept(edit self, key: Key) {
+  spec before = old self
+  claim succeeds == before.taxonomy.knows(key)
+  claim if succeeds { @taxonomy.sets_link(before.taxonomy, key, none) }
+  claim @taxonomy.has_same_names(before.taxonomy) and @taxonomy.has_same_disputes(before.taxonomy)
+  claim @folders.differs_only_in_filing(before.folders)
+
   if not @taxonomy.has(key) { fail Refusal.missing }
   @refile(@taxonomy.link(key, none))
 }
 
 // A name can be disputed before any of its folders are added.
 pub fn State.dispute(edit self, name: Name) {
+  spec before = old self
+  claim succeeds and @taxonomy.sets_dispute(before.taxonomy, name.key, true)
+  claim @taxonomy.adds_names(before.taxonomy, [name]) and @taxonomy.has_same_links(before.taxonomy)
+  claim @folders.differs_only_in_filing(before.folders)
+
   @taxonomy.record(name)
   @refile(@taxonomy.set_disputed(name.key, true))
 }
 
 pub fn State.settle(edit self, key: Key) {
+  spec before = old self
+  claim succeeds == before.taxonomy.knows(key)
+  claim if succeeds { @taxonomy.sets_dispute(before.taxonomy, key, false) }
+  claim @taxonomy.has_same_names(before.taxonomy) and @taxonomy.has_same_links(before.taxonomy)
+  claim @folders.differs_only_in_filing(before.folders)
+
   if not @taxonomy.has(key) { fail Refusal.missing }
   @refile(@taxonomy.set_disputed(key, false))
 }

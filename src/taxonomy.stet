@@ -64,6 +64,7 @@ pub fn Taxonomy.chain(self, key: Key) -> List<Key> {
 // A new name starts out accepted. One that's already known keeps its first spelling.
 pub fn Taxonomy.record(edit self, name: Name) {
   claim @knows(name.key) and @has_same_links(old self) and @has_same_disputes(old self)
+  claim @adds_names(old self, [name])
   claim every key: Key {
     if (old self).knows(key) { @filing_of(key) == (old self).filing_of(key) }
   }
@@ -83,13 +84,8 @@ pub fn Taxonomy.link(edit self, key: Key, target: Key?) -> List<Key> {
     fails == (target is some(next) and (old self).chain_of(next).has(key))
   }
 
-  claim if succeeds {
-    every name: Key {
-      @target_of(name) == if name == key { target } else { (old self).target_of(name) }
-    }
-  }
-
-  claim @has_same_disputes(old self)
+  claim if succeeds { @sets_link(old self, key, target) } else { fails :cycle }
+  claim @has_same_names(old self) and @has_same_disputes(old self)
   claim if old @is_valid() { @is_valid() }
   claim if succeeds { @lists_changes(old self, result) }
 
@@ -100,11 +96,8 @@ pub fn Taxonomy.link(edit self, key: Key, target: Key?) -> List<Key> {
 
 // Opens or closes a dispute. Returns the names whose filing may have changed.
 pub fn Taxonomy.set_disputed(edit self, key: Key, is_disputed: Bool) -> List<Key> {
-  claim every name: Key {
-    @is_disputed(name) == if name == key { is_disputed } else { (old self).is_disputed(name) }
-  }
-
-  claim @has_same_links(old self)
+  claim @sets_dispute(old self, key, is_disputed)
+  claim @has_same_names(old self) and @has_same_links(old self)
   claim if old @is_valid() { @is_valid() }
   claim @lists_changes(old self, result)
 
@@ -115,7 +108,7 @@ pub fn Taxonomy.set_disputed(edit self, key: Key, is_disputed: Bool) -> List<Key
 // Works out the filing of a name again, and of every name whose chain passes through it. Returns
 // those names.
 fn Taxonomy.refresh_from(edit self, start: Key) -> List<Key> {
-  claim @has_same_links(old self) and @has_same_disputes(old self)
+  claim @has_same_names(old self) and @has_same_links(old self) and @has_same_disputes(old self)
   claim if every key: Key { key == start or (old self).is_current(key) } { @is_valid() }
   claim @lists_changes(old self, result)
 
@@ -125,7 +118,9 @@ fn Taxonomy.refresh_from(edit self, start: Key) -> List<Key> {
       every other: Key { @is_current(other) or stale.has(other) }
     }
 
-    invariant @has_same_links(old self) and @has_same_disputes(old self)
+    invariant @has_same_names(old self)
+      and @has_same_links(old self)
+      and @has_same_disputes(old self)
     invariant @lists_changes(old self, refreshed)
 
     @entries.put(key, @refreshed_entry(key))
