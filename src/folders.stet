@@ -125,7 +125,17 @@ pub fn Folders.folder(self, id: Str) -> Folder { @rows.get(id) else fail Refusal
 
 pub fn Folders.count(self, status: Status) -> Int { @rows.count_by(it => it.status, status.name) }
 
+// The folders that are filed under an accepted name, at any stage.
+pub spec fn Folders.filed_under(self, accepted: Key) -> SpecMap<Text, Folder> {
+  @rows.rows_with(it => it.accepted, accepted)
+}
+
 pub fn Folders.count_under(self, accepted: Key) -> Int {
+  claim result == min(@filed_under(accepted).size(), 1 << 50)
+  claim every id: Text {
+    @filed_under(accepted).has(id) == (@row(id)?.filing.accepted == accepted)
+  }
+
   @rows.count_by(it => it.accepted, accepted)
 }
 

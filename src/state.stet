@@ -67,7 +67,7 @@ pub fn State.add_folder(edit self, id: Str, label: Name) {
   claim if before.folders.row(id) is not none {
     fails :exists
   } else {
-    (succeeds or fails :crowded)
+    (if @is_crowded(label.key) { fails :crowded } else { succeeds })
       and @folders.row(id)?.label == label.key
       and @folders.row(id)?.stage == some(:waiting)
   }
@@ -97,7 +97,8 @@ pub fn State.make_synonym(edit self, name: Name, target: Name) {
   }
 
   claim if not fails :cycle {
-    (succeeds or fails :crowded) and @taxonomy.sets_link(before.taxonomy, name.key, target.key)
+    (if @is_crowded(name.key) { fails :crowded } else { succeeds })
+      and @taxonomy.sets_link(before.taxonomy, name.key, target.key)
   }
 
   claim @taxonomy.adds_names(before.taxonomy, [name, target])
@@ -156,6 +157,13 @@ fn State.refile(edit self, labels: [Key]) {
 
     @folders.refile(label, @taxonomy.entry(label).filing)
   }
+}
+
+// Whether the group that a name is filed in is over either of the quotas in NOTES.md.
+spec fn State.is_crowded(self, key: Key) -> Bool {
+  @taxonomy.filing_of(key) is some(filing)
+    and (@taxonomy.names_under(filing.accepted).size() > 10_000
+      or @folders.filed_under(filing.accepted).size() > 25_000)
 }
 
 fn State.check_quotas(self, key: Key) {

@@ -41,7 +41,17 @@ pub fn Taxonomy.entry(self, key: Key) -> Entry {
   @entries.get(key) else panic("a name is recorded before it's used, and is never removed")
 }
 
+// The names that are filed under an accepted name, which include that one.
+pub spec fn Taxonomy.names_under(self, accepted: Key) -> SpecMap<Key, Entry> {
+  @entries.rows_with(it => it.accepted, accepted)
+}
+
 pub fn Taxonomy.count_under(self, accepted: Key) -> Int {
+  claim result == min(@names_under(accepted).size(), 1 << 50)
+  claim every key: Key {
+    @names_under(accepted).has(key) == (@filing_of(key)?.accepted == accepted)
+  }
+
   @entries.count_by(it => it.accepted, accepted)
 }
 
