@@ -12,6 +12,9 @@ import ./state { database }
 import ./talk
 import ./waiting { Line }
 
+// That function's claims say who may change what, so there mustn't be a way around it.
+claim never uses saved_state.Database.change except [talk.respond]
+
 data Options is cli.Cli {
   listen: net.Address,  // where stations and curators connect
   data: cli.File?,      // the directory to save in (data by default)

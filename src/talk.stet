@@ -3,11 +3,12 @@ import error
 import net
 import server/listener
 import server/rules
+import server/saved_state
 import ./access { Client, Seats, Tokens }
 import ./commands
 import ./protocol { Request }
 import ./refusal { Refusal }
-import ./state { database }
+import ./state { database, State }
 import ./waiting
 
 const max_line_size = 1_024
@@ -59,6 +60,16 @@ fn answer_requests(edit connection: listener.Connection, client: Client) {
 }
 
 fn respond(edit connection: listener.Connection, client: Client, request: Request) -> Text {
+  // Only a curator edits the herbarium, and a station takes and reports folders only as itself.
+  claim before commands.apply(_, _) { client.role is :curator }
+  claim before State.hand_out(_, station) { client.role is :station and station == client.name }
+  claim before State.report(_, _, station, _) { client.role is :station and station == client.name }
+
+  // An edit or a report is confirmed only after the store has saved it.
+  claim if succeeds and request is :edit_herbarium(_) | :report(_, _) {
+    saved_state.Database.change returned _
+  }
+
   match request {
     :query(query) => commands.answer(database.state(), query)
     :edit_herbarium(change) => {

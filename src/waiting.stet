@@ -3,6 +3,7 @@
 import error
 import server/listener
 import server/rules
+import server/saved_state
 import server/waiters { Waiters }
 import ./commands
 import ./state { database, State }
@@ -61,6 +62,9 @@ pub fn next_folder(edit connection: listener.Connection, station: Str, timeout: 
 }
 
 fn take_folder(station: Str) -> Attempt? {
+  // A folder is sent only after the store has saved that it's this station's.
+  claim if result is some(:handed_out(_)) { saved_state.Database.change returned _ }
+
   reply = database.change(
     rules.no_caller(),
     (state, _) => commands.hand_out(edit state, station),
