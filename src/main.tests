@@ -1,7 +1,8 @@
 // These tests run the real main on a simulated network, disk and clock.
 import tasks
 import server/scenarios {
-  checkpoint, close, kill, power_loss, send_sigterm, set_disk_fault, start, wait, write_bytes,
+  checkpoint, close, count_files_containing, kill, power_loss, send_sigterm, set_disk_fault, start,
+  wait, write_bytes,
 }
 import ./model { opening_steps, Model, Outcome, Plant, Step }
 
@@ -86,6 +87,32 @@ test "a client without a good token is turned away" {
     reply = write_bytes("stranger", "{first_line}\nADD F1 Rosaceae Rosa canina\n", 1s)
     expect reply.bytes() == "ERR denied\n" and reply.is_closed()
     expect send("ann", "ADD F1 Rosaceae Rosa canina") == "OK"
+  })
+}
+
+test "a token that's nearly right is refused like any other, and no token is logged or saved" {
+  secret = token("ann")
+  first_line = each<List<u8>>(
+    concat(["STATION {secret}"]),
+    concat(["ADMIN {secret}"]),
+    concat(["CURATOR {secret} {secret}"]),
+    concat(["CURATOR {secret[..secret.size - 1]}"]),
+    concat(["CURATOR {secret}n"]),
+    concat(["CURATOR {secret.upper_ascii()}"]),
+    concat(["CURATOR {secret}", [0xff]]),
+  )
+  with_server(() => {
+    since = checkpoint()
+    reply = write_bytes("stranger", concat([first_line, "\nCOUNT\n"]), 1s)
+    expect reply.bytes() == "ERR denied\n" and reply.is_closed()
+
+    sign_in("s1")
+    expect send("ann", "ADD F1 A b c") == "OK"
+    expect send("s1", "NEXT") == "OK F1 A b c = A b c"
+    expect send("s1", "CURATOR {secret}") == "ERR unknown"
+
+    // Every token begins with this text.
+    expect since.places_reached(token("")).is_empty() and count_files_containing(token("")) == 0
   })
 }
 

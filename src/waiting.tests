@@ -1,39 +1,10 @@
 // Scripted stations and curators, on a simulated network where every step has an exact time.
 import fake_net
-import system { FakeDisk, FakeEnv }
+import system { FakeDisk }
 import test_peers { send, with_peers, Client, Step }
-import server/saved_state
-import ./access { Seats }
-import ./talk
-
-const port_number = 7000
+import ./sample_server { environment, port_number, serve, token }
 
 with fake_net, Fs, Disk, FileInfo, FileControl = FakeDisk.new(), Env = environment()
-
-fn token(name: Str) -> Text { "the-secret-token-of-{name}" }
-
-fn environment() -> FakeEnv {
-  var vars = Map<Text, Text>()
-  vars["CURATORS"] = "ann:{token("ann")}"
-  vars["STATIONS"] = ["s1", "s2", "s3"].map(name => "{name}:{token(name)}").join(",")
-  FakeEnv { vars }
-}
-
-fn serve() {
-  tokens = access.read_tokens()
-  with saved_state.Store = database.open_in("data"), Line = new_line(), Seats = access.new_seats() {
-    _ = database.upkeep().run(
-      () => listener.serve(
-        "127.0.0.1",
-        port_number,
-        talk.options,
-        _ => {},
-        connection => talk.handle_connection(edit connection, tokens),
-        talk.send_goodbye,
-      )
-    )
-  }
-}
 
 // Connects at `at_ms`, signs in, and then takes `steps`.
 fn client(role: Str, name: Str, at_ms: Int, steps: List<Step>) -> Client {

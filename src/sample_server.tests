@@ -1,0 +1,35 @@
+// A server for the tests that script their clients with test_peers.
+import system { FakeEnv }
+import server/listener
+import server/saved_state
+import ./access { Seats }
+import ./state { database }
+import ./talk
+import ./waiting { new_line, Line }
+
+pub const port_number = 7000
+
+pub fn token(name: Str) -> Text { "the-secret-token-of-{name}" }
+
+pub fn environment() -> FakeEnv {
+  var vars = Map<Text, Text>()
+  vars["CURATORS"] = "ann:{token("ann")}"
+  vars["STATIONS"] = ["s1", "s2", "s3"].map(name => "{name}:{token(name)}").join(",")
+  FakeEnv { vars }
+}
+
+pub fn serve() {
+  tokens = access.read_tokens()
+  with saved_state.Store = database.open_in("data"), Line = new_line(), Seats = access.new_seats() {
+    _ = database.upkeep().run(
+      () => listener.serve(
+        "127.0.0.1",
+        port_number,
+        talk.options,
+        _ => {},
+        connection => talk.handle_connection(edit connection, tokens),
+        talk.send_goodbye,
+      )
+    )
+  }
+}
