@@ -184,6 +184,50 @@ test "stations that ask at once never get the same folder" {
   })
 }
 
+test "a folder that's removed as a station asks for it is either sent or gone, and never both" {
+  with_server(() => {
+    expect send("ann", "ADD F1 A b c") == "OK"
+    sign_in("s1")
+    replies = simulate(
+      only: [],
+      () => tasks.all(() => send("ann", "REMOVE F1"), () => send("s1", "NEXT 1")),
+    )
+    folder = send("ann", "FOLDER F1")
+    was_sent =
+      replies == ("ERR taken", "OK F1 A b c = A b c") and folder.starts_with("OK F1 out s1")
+    was_removed = replies == ("OK", "NONE") and folder == "ERR missing"
+    expect was_sent or was_removed
+  })
+}
+
+test "a dispute that's being saved already holds back its folders from a station that asks" {
+  with_server(() => {
+    for request in ["ADD F1 A a a", "ADD F2 B b b"] { expect send("ann", request) == "OK" }
+    sign_in("s1")
+
+    // Until the dispute is on disk, the State that a waiting station looks at still has F1 first.
+    set_disk_fault(:slow(1s))
+    expect write_bytes("ann", "DISPUTE A a a\n", 100ms).bytes().is_empty()
+    expect write_bytes("s1", "NEXT\n", 10s).bytes() == "OK F2 B b b = B b b\n"
+    expect receive("ann") == "OK"
+  })
+}
+
+test "a request that's repeated while the first is being saved isn't confirmed early" {
+  with_server(() => {
+    expect send("ann", "DISPUTE A a a") == "OK"
+    sign_in("bo")
+    set_disk_fault(:slow(1s))
+
+    // The second finds nothing left to change, but a power failure could still undo the first.
+    for curator in curators {
+      expect write_bytes(curator, "SETTLE A a a\n", 100ms).bytes().is_empty()
+    }
+
+    for curator in curators { expect receive(curator) == "OK" }
+  })
+}
+
 test "a station waits for as long as it takes, or as long as it asks" {
   with_server(() => {
     for station in ["s1", "s2"] { sign_in(station) }
