@@ -78,35 +78,39 @@ pub Folders is store.Tables
 
 pub fn Folders.new() -> Folders { Folders {} }
 
-// Whether every folder that had been handed out `before` is still there, with the same station.
-pub fn Folders.keeps_stations(self, before: Folders) -> Bool {
-  @rows.all_changes(before.rows, (_, was, now) => {
-    was?.station() is none or now?.station() == was?.station()
+// Whether the change from `before` keeps the four rules below. They share one walk, since an edit
+// to a name may refile thousands of folders.
+pub fn Folders.keeps_rules(self, before: Folders) -> Bool {
+  @rows.all_changes(before.rows, (id, was, now) => {
+    keeps_station(was, now)
+      and keeps_label(was, now)
+      and moves_forward(was, now)
+      and follows_queue(before, id, was, now)
   })
 }
 
-// Whether every folder that was there `before` still has its label, unless it's been removed.
-pub fn Folders.keeps_labels(self, before: Folders) -> Bool {
-  @rows.all_changes(before.rows, (_, was, now) => {
-    was is none or now is none or now?.label == was?.label
-  })
+// A folder that had been handed out is still there, with the same station.
+fn keeps_station(was: Folder?, now: Folder?) -> Bool {
+  was?.station() is none or now?.station() == was?.station()
 }
 
-// Whether every folder has stayed at its stage or gone on to the next. A report is final.
-pub fn Folders.moves_forward(self, before: Folders) -> Bool {
-  @rows.all_changes(before.rows, (_, was, now) => match (was?.stage, now?.stage) {
+fn keeps_label(was: Folder?, now: Folder?) -> Bool {
+  was is none or now is none or now?.label == was?.label
+}
+
+// A folder stays at its stage or goes on to the next. A report is final.
+fn moves_forward(was: Folder?, now: Folder?) -> Bool {
+  match (was?.stage, now?.stage) {
     (none, some(:waiting))
       | (some(:waiting), none | some(:out(_)))
       | (some(:out(_)), some(:finished(_, _))) => true
     (old_stage, new_stage) => old_stage == new_stage
-  })
+  }
 }
 
-// Whether the only folder that has got a station, if any, is the one that was first in the queue.
-pub fn Folders.follows_queue(self, before: Folders) -> Bool {
-  @rows.all_changes(before.rows, (id, was, now) => {
-    was?.station() is not none or now?.station() is none or before.first_in_queue() == id
-  })
+// Only the folder that was first in the queue gets a station.
+fn follows_queue(before: Folders, id: Str, was: Folder?, now: Folder?) -> Bool {
+  was?.station() is not none or now?.station() is none or before.first_in_queue() == id
 }
 
 pub spec fn Folders.row(self, id: Text) -> Folder? { @rows.row(id) }

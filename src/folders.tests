@@ -26,13 +26,17 @@ fn broken_rules(make_edit: fn(edit Folders) fails Refusal) -> Text {
   before = sample_folders()
   var after = copy before
   make_edit(edit after)
-  rules = [
-    ("stations", after.keeps_stations(before)),
-    ("labels", after.keeps_labels(before)),
-    ("forward", after.moves_forward(before)),
-    ("queue", after.follows_queue(before)),
-  ]
-  rules.filter(rule => not rule.1).map(rule => rule.0).join(" ")
+  var broken = List<Text>()
+  _ = after.rows.all_changes(before.rows, (id, was, now) => {
+    if not keeps_station(was, now) { broken.push("stations") }
+    if not keeps_label(was, now) { broken.push("labels") }
+    if not moves_forward(was, now) { broken.push("forward") }
+    if not follows_queue(before, id, was, now) { broken.push("queue") }
+    true
+  })
+
+  expect after.keeps_rules(before) == broken.is_empty()
+  broken.join(" ")
 }
 
 fn broken_by_move(id: Str, stage: Stage) -> Text {

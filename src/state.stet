@@ -25,21 +25,11 @@ pub fn State.new() -> State { State {} }
 
 pub State is saved_state.Stored {
   fn rules(before: State, after: State, edit tx: saved_state.Tx) {
-    kept_stations =
-      tx.keeps_rule("no folder goes to two stations", after.folders.keeps_stations(before.folders))
-    proved require kept_stations
-
-    kept_labels = tx.keeps_rule("a label never changes", after.folders.keeps_labels(before.folders))
-    proved require kept_labels
-
-    kept_stages =
-      tx.keeps_rule("a folder only moves forward", after.folders.moves_forward(before.folders))
-    proved require kept_stages
-
-    kept_order =
-      tx.keeps_rule("no folder jumps the queue", after.folders.follows_queue(before.folders))
-    proved require kept_order
-
+    kept_folders = tx.keeps_rule(
+      "a folder goes to one station, in its turn, and keeps its label and its report",
+      after.folders.keeps_rules(before.folders),
+    )
+    proved require kept_folders
     proved require if before.is_valid() { after.is_valid() }
   }
 }
