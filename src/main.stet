@@ -8,12 +8,19 @@ import tasks
 import server/listener
 import server/saved_state
 import ./access { Seats }
-import ./state { database }
+import ./commands
+import ./state { database, State }
 import ./talk
 import ./waiting { Line }
 
-// That function's claims say who may change what, so there mustn't be a way around it.
+// The claims of `talk.respond` say who may change what, so there mustn't be a way around them.
 claim never uses saved_state.Database.change except [talk.respond]
+claim never uses State.add_folder except [commands.apply]
+claim never uses State.remove_folder except [commands.apply]
+claim never uses State.make_synonym except [commands.apply]
+claim never uses State.accept except [commands.apply]
+claim never uses State.dispute except [commands.apply]
+claim never uses State.settle except [commands.apply]
 
 data Options is cli.Cli {
   listen: net.Address,  // where stations and curators connect
