@@ -11,6 +11,8 @@
 3. No station is given a folder whose chain passes through a disputed name, and closing the dispute lets the folder go.
 4. The folder that leaves the queue is the first by accepted family, genus and epithet, whatever their case or hybrid signs.
 5. Nothing that the server has confirmed is lost, even if a station drops or the power fails.
+6. A folder keeps its label, and only goes from waiting to out to reported. A report can be repeated, but not changed.
+7. Only a curator edits the herbarium, and a station takes and reports folders only under its own name.
 
 ## Other rules
 - Folders with the same accepted name go out in order of id, compared byte by byte.
@@ -24,5 +26,4 @@
 - An accepted name can have 10,000 names under it, counting itself, and 25,000 folders, counting those that are done. An edit that would pass either gets `ERR crowded`.
 - Waiting stations are served in the order that they asked. One that disconnects, or closes its sending side, loses its place.
 - A station has one connection at a time, and a second gets `ERR busy`.
-- A station has one unreported folder at a time, apart from any that a dispute held back while it was out. It gets those again, ahead of the queue, once they're released.
-- A report can be repeated, but not changed.
+- A station has one unreported folder at a time, apart from any that a dispute held back while it was out. It gets those again, ahead of the queue, once they're released. If it then has several to report, they come in order of id.

@@ -61,10 +61,36 @@ A listing is `OK n` and then n lines. A change is confirmed only once it's on di
 The server closes the connection after a failed sign-in, and after `ERR unknown`, `ERR long` (the line is too long), `ERR full` (there are too many clients) or `ERR down` (a change couldn't be saved). After `ERR down` or no reply, the change may or may not have happened, and it's safe to send the request again.
 
 ## What's proved
-These hold after any series of changes, for the calls that return, and take the store library's word for its tables and indexes.
-- Once a folder has a station, it never gets another, and it's never removed. Each change is also checked for this before it's saved.
-- Following synonyms from any name ends at an accepted name. A link is refused as a loop exactly when it would make one.
-- The folder that's chosen for a station has no disputed name in its chain.
-- If any waiting folder is free of disputes, a folder is chosen. One that leaves the queue is the first of them by accepted family, genus and epithet.
+These hold after any series of changes, for the calls that return, and take the store library's word for its tables and indexes. That no call panics or runs forever is only tested.
 
-The rest is only tested. That includes ignoring case and hybrid signs as a name is read, that each command makes the right edit and reply, sign-in, when each waiting station's turn comes, the quotas, and that confirmed changes survive crashes and disk faults.
+**Of every change,** including any that's added later:
+- Once a folder has a station, it never gets another, and it's never removed.
+- A folder only goes from waiting to out to reported. Its label never changes, and nor does its report.
+- The only folder that can leave the queue for a station is the first in it, which is never one that's held back.
+- Following synonyms from any name ends at an accepted name.
+
+The first three are also checked before each change is saved.
+
+**Of a station's requests:**
+- The folder that's chosen for a station has no disputed name in its chain.
+- If the station has a folder to report that no dispute holds back, it gets one of those. Otherwise, if any waiting folder is free of disputes, it gets the first of them by accepted family, genus and epithet, and then by id.
+- A report is accepted exactly when the folder is out with that station, or it repeats that station's report.
+- Neither changes any other folder, or any name.
+
+**Of a curator's edits:**
+- One that's accepted adds or removes that folder, or sets that link or dispute, and records any name that's new. Every other name, spelling, link and dispute stays as it was, and so does every other folder's label, station and report.
+- `ADD` is refused exactly when its id is taken or its group would be over a quota, and `SYNONYM` exactly when it would make a loop or its group would be over a quota.
+- `REMOVE` is accepted exactly when the folder is there and hasn't been handed out, `ACCEPT` and `SETTLE` exactly when the name is known, and `DISPUTE` always.
+
+**Of a client that has signed in:**
+- Only a curator can make those edits. Only a station can take or report a folder, and only under its own name.
+- The reply that confirms an edit or a report, or that gives out a folder, is only released once the store has said that the change is saved.
+
+## What's only tested
+The proofs about edits and folders start from a request that has been parsed, with each name reduced to its key. They end with the edited draft, before the store saves it or a reply is worded. So these are only tested:
+- Reading a line, calling the right edit for it, and each reply, including those to `CHAIN`, `FOLDER`, `LIST` and `COUNT`. src/model.tests compares them with a plain model, and src/main.tests does that for the whole server, across restarts.
+- Ignoring case and hybrid signs, on generated names and on every letter in Unicode that has a case.
+- That a refused edit's draft is discarded, and that a saved change survives crashes and disk faults.
+- Sign-in, one connection for each station, and that no token is sent back, logged or saved.
+- When each waiting station's turn comes.
+- That an edit to the largest group that the quotas allow fits in one change, which test/run.py tries on the built server.
