@@ -46,6 +46,8 @@ type Attempt = handed_out(reply: Text) | failed(error.Error)
 // Waits for a station's turn, and returns the reply that gives it a folder. Returns none if the
 // time runs out or the server is stopping.
 pub fn next_folder(edit connection: listener.Connection, station: Str, timeout: Duration) -> Text? {
+  claim if succeeds and result is not none { take_folder returned some(:handed_out(_)) }
+
   attempt = try waiters.wait_in_queue(
     edit connection,
     [station, queue_key],
