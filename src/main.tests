@@ -46,6 +46,11 @@ fn send(connection: Str, request: Str) -> Text {
   write_bytes(connection, "{request}\n", 2s).bytes().utf8_lossy().trim_end()
 }
 
+// Sends a request that won't be answered yet, and goes on without its reply.
+fn send_ahead(connection: Str, request: Str) {
+  expect write_bytes(connection, "{request}\n", 50ms).bytes().is_empty()
+}
+
 fn receive(connection: Str) -> Text {
   write_bytes(connection, "", 2s).bytes().utf8_lossy().trim_end()
 }
@@ -278,6 +283,56 @@ test "a station can only be connected once at a time" {
     for twin in ["x", "y"] { close(twin) }
     wait(10ms)
     sign_in("s1")
+  })
+}
+
+// ## Turns
+// On a slow disk, stations ask while other changes are still being saved.
+
+fn replies_to_stations() -> List<Text> {
+  wait(30s)
+  stations.map(station => receive(station))
+}
+
+test "a station that just misses the last folder gets the next one, ahead of a later station" {
+  with_server(() => {
+    for station in stations { sign_in(station) }
+    expect send("ann", "ADD F1 A a a") == "OK"
+
+    set_disk_fault(:slow(1s))
+    for station in ["s1", "s2"] { send_ahead(station, "NEXT") }
+    send_ahead("ann", "ADD F2 B b b")
+    send_ahead("s3", "NEXT")
+    expect replies_to_stations() == ["OK F1 A a a = A a a", "OK F2 B b b = B b b", ""]
+  })
+}
+
+test "a station whose own folder has just been disputed goes to the back of the line" {
+  with_server(() => {
+    for name in stations + ["bo"] { sign_in(name) }
+    expect send("ann", "ADD F1 A a a") == "OK"
+    expect send("s2", "NEXT") == "OK F1 A a a = A a a"
+    expect send("s1", "NEXT") == ""
+
+    set_disk_fault(:slow(1s))
+    send_ahead("ann", "DISPUTE A a a")
+    send_ahead("bo", "ADD F2 B b b")
+    send_ahead("s2", "NEXT")
+    expect replies_to_stations() == ["OK F2 B b b = B b b", "", ""]
+  })
+}
+
+test "a station that won't wait still gets a folder, if there's one to spare for it" {
+  with_server(() => {
+    for station in stations { sign_in(station) }
+    expect send("ann", "DISPUTE A a a") == "OK"
+    for number in 1..=3 { expect send("ann", "ADD F{number} A a a") == "OK" }
+    for station in ["s1", "s2"] { expect send(station, "NEXT") == "" }
+
+    set_disk_fault(:slow(1s))
+    expect write_bytes("ann", "SETTLE A a a\n", 10s).bytes() == "OK\n"
+    send_ahead("s3", "NEXT 0")
+    expect replies_to_stations() == [1, 2, 3].map(number => "OK F{number} A a a = A a a")
   })
 }
 
