@@ -336,6 +336,77 @@ test "a station that won't wait still gets a folder, if there's one to spare for
   })
 }
 
+// Before the stations ask, one of them may have F0 as its own, and F1 may be in stock.
+type Interruption = add | remove_stock | dispute_stock | dispute_own | settle_own
+type Interruptions = List<Interruption> where it.size <= 3
+
+fn Interruption.line(self, number: Int) -> Text {
+  match self {
+    :add => "ADD N{number} C c c"
+    :remove_stock => "REMOVE F1"
+    :dispute_stock => "DISPUTE B b b"
+    :dispute_own => "DISPUTE A a a"
+    :settle_own => "SETTLE A a a"
+  }
+}
+
+type Place = Int where 0 <= it < 3
+
+test "no station is passed in line or left waiting, whatever is being saved as it asks" (
+  owner: Place?,
+  has_stock: Bool,
+  edits_before: [Interruptions; 3],
+) {
+  with_server(() => {
+    for station in stations { sign_in(station) }
+    if owner is some(place) {
+      expect send("ann", "ADD F0 A a a") == "OK"
+      expect send(stations[place], "NEXT") == "OK F0 A a a = A a a"
+    }
+
+    if has_stock { expect send("ann", "ADD F1 B b b") == "OK" }
+
+    // Each edit has a connection of its own, so that it doesn't wait for the one before.
+    set_disk_fault(:slow(2s))
+    var edit_count = 0, replies = List<Text>()
+    for place, station in stations {
+      for interruption in edits_before[place] {
+        edit_count += 1
+        _ = write_bytes("editor {edit_count}", "CURATOR {token("bo")}\n", 1s)
+        _ = write_bytes("editor {edit_count}", "{interruption.line(edit_count)}\n", 10ms)
+      }
+
+      replies.push(write_bytes(station, "NEXT\n", 50ms).bytes().utf8_lossy())
+    }
+
+    for place, late_reply in replies_to_stations() { replies[place].add(late_reply) }
+    for place, reply in replies {
+      if reply.starts_with("OK ") { continue }
+      expect reply.is_empty() and send("ann", "COUNT").starts_with("OK waiting=0 ")
+
+      // A station needs nothing from the queue while its own folder is released, however briefly.
+      if owner == place and edits_before.any(edits => edits.has(:settle_own)) { continue }
+      expect replies[place..].all(later => later.is_empty() or later.starts_with("OK F0 "))
+    }
+  })
+}
+
+test "a station is told NONE only if the stations ahead of it leave no folder for it" {
+  (ahead, folder_count) = (each(0..3), each(0..=3))
+  (sync_time, seconds) = (each(100ms, 3s), each(0, 1))
+  with_server(() => {
+    for station in stations { sign_in(station) }
+    expect send("ann", "DISPUTE A a a") == "OK"
+    for number in 0..folder_count { expect send("ann", "ADD F{number} A a a") == "OK" }
+    for station in stations[..ahead] { send_ahead(station, "NEXT") }
+
+    set_disk_fault(:slow(sync_time))
+    expect write_bytes("ann", "SETTLE A a a\n", 30s).bytes() == "OK\n"
+    reply = write_bytes(stations[ahead], "NEXT {seconds}\n", 30s).bytes()
+    expect reply == if ahead < folder_count { "OK F{ahead} A a a = A a a\n" } else { "NONE\n" }
+  })
+}
+
 // ## Crashes and disk faults
 // Each `simulate` runs many times, with a crash, a power loss, a full disk or a failed sync at each
 // write in turn.
