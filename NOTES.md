@@ -24,6 +24,7 @@
 - `ADD`, `SYNONYM` and `DISPUTE` record any name that's new, as an accepted one. Names are never removed.
 - Only `SETTLE` closes a dispute. Linking or accepting the name doesn't.
 - An accepted name can have 10,000 names under it, counting itself, and 25,000 folders, counting those that are done. An edit that would pass either gets `ERR crowded`.
-- Waiting stations are served in the order that they asked. One that disconnects, or closes its sending side, loses its place.
+- Stations are served in the order that they asked: one gets a new folder only when each station ahead of it has one. One that disconnects, or closes its sending side while it waits, loses its place.
+- A station whose time has run out stays in line for as long as the queue has folders. So `NEXT 0` may wait for the stations ahead to take theirs.
 - A station has one connection at a time, and a second gets `ERR busy`.
 - A station has one unreported folder at a time, apart from any that a dispute held back while it was out. It gets those again, ahead of the queue, once they're released. If it then has several to report, they come in order of id.

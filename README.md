@@ -44,7 +44,7 @@ A request is one line of UTF-8, of up to 1,024 bytes. The first is `CURATOR toke
 
 | Who | Request | What it does |
 |-|-|-|
-| Station | `NEXT [seconds]` | Waits its turn for a folder, and gets `OK id label = accepted name`. It gets `NONE` if the time runs out or the server stops |
+| Station | `NEXT [seconds]` | Waits its turn for a folder, and gets `OK id label = accepted name`. It gets `NONE` if the time runs out with no folder for it, or the server stops |
 | Station | `IMAGED id`, `DAMAGED id` | Reports its folder. Until then, `NEXT` gives the same folder again, even on a new connection |
 | Curator | `ADD id name` | Adds a folder, under the name on its label |
 | Curator | `REMOVE id` | Removes a folder that hasn't been handed out |

@@ -201,7 +201,9 @@ pub fn Folders.hand_out(edit self, station: Str) -> Text? {
   id
 }
 
-pub fn Folders.first_unreported(self, station: Str) -> Text? {
+pub fn Folders.has_unreported(self, station: Str) -> Bool { @first_unreported(station) is not none }
+
+fn Folders.first_unreported(self, station: Str) -> Text? {
   claim if result is some(id) {
     @rows.row(id) is some(folder) and folder.is_unreported_by(station)
   }

@@ -407,6 +407,15 @@ test "a station is told NONE only if the stations ahead of it leave no folder fo
   })
 }
 
+test "stations that ask at once without waiting all get folders, in whatever order they're run" {
+  with_server(() => {
+    for number in 1..=3 { expect send("ann", "ADD F{number} A a a") == "OK" }
+    for station in stations { sign_in(station) }
+    replies = simulate(only: [], () => tasks.map(stations, station => send(station, "NEXT 0")))
+    expect replies.sorted() == [1, 2, 3].map(number => "OK F{number} A a a = A a a")
+  })
+}
+
 // ## Crashes and disk faults
 // Each `simulate` runs many times, with a crash, a power loss, a full disk or a failed sync at each
 // write in turn.

@@ -75,7 +75,7 @@ fn respond(edit connection: listener.Connection, client: Client, request: Reques
     :edit_herbarium(change) => {
       client.check_role(:curator)
       database.change(rules.no_caller(), (state, _) => commands.apply(edit state, change))
-      waiting.wake_next_station()
+      waiting.wake_stations()
       "OK"
     }
     :next(timeout) => {

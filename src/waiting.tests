@@ -78,6 +78,19 @@ test "a station that drops while it waits takes no folder, and doesn't hold up t
   expect summary(deliveries) == "s2:a" and deliveries[0].at_ms < 850
 }
 
+test "a station that has stopped reading its replies doesn't hold up the line" {
+  // Some of these sizes fill the connection just as the server gets to the station's NEXT.
+  queries = "COUNT\n".repeat(each(1..=8) * 500)
+  stop_reading = Step { after_ms: 50, action: :limit_reads(0, 1_000) }
+  clients = [
+    client("STATION", "s1", 100, [stop_reading, send(0, "{queries}NEXT\n")]),
+    station("s2", 500),
+    curator(750, [send(0, "ADD a A a a\nADD b B b b\n")]),
+  ]
+  [delivery] = run(clients, _ => []) else panic("only s2 reads its replies")
+  expect delivery.station == "s2" and delivery.at_ms < 850
+}
+
 test "a station that drops with a folder gets it back, and nobody else is given it" {
   clients = [
     station("s1", 100, [Step { after_ms: 1_000, action: :reset }]),

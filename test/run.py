@@ -9,7 +9,8 @@ import subprocess
 from concurrent.futures import ThreadPoolExecutor
 
 PORT = int(os.environ["PORT"])
-STATIONS = [f"s{number}" for number in range(50)]
+STATIONS = [f"s{number}" for number in range(200)]
+SHARE = 50  # how many folders each station takes in check_busy_stations
 MAX_NAMES, MAX_FOLDERS = 10_000, 25_000
 
 
@@ -76,6 +77,20 @@ def check_many_stations():
     assert all(share == sorted(share) for share in shares), "a station's folders were out of order"
 
 
+def check_busy_stations():
+    """On a busy server, a station's change may run before that of one ahead of it in line."""
+    def photograph_share(name):
+        station = Client("STATION", name)
+        for _ in range(SHARE):
+            reply = station.ask("NEXT 0")
+            assert reply.startswith("OK "), f"{name} got {reply!r} while folders were waiting"
+            station.expect(f"IMAGED {reply.split()[1]}")
+
+    edit_in_parallel([f"ADD B{number} Poaceae Poa annua" for number in range(SHARE * len(STATIONS))])
+    with ThreadPoolExecutor(len(STATIONS)) as pool:
+        list(pool.map(photograph_share, STATIONS))
+
+
 def long_name(number):
     """Each word has the most bytes allowed, and Hangul takes three times as many in a name's key."""
     return " ".join([f"{number:04}" + "각" * 20] * 3)
@@ -127,6 +142,7 @@ def check_largest_changes():
 server = start_server()
 try:
     check_many_stations()
+    check_busy_stations()
     check_largest_group()
     check_joining_groups()
     check_largest_changes()
@@ -134,10 +150,10 @@ try:
     server.kill()
     server.wait()
     server = start_server()
-    curator = Client()
-    curator.expect("COUNT", f"OK waiting=0 held={MAX_FOLDERS - 1} out=0 imaged=501 damaged=0")
+    curator, imaged = Client(), 501 + SHARE * len(STATIONS)
+    curator.expect("COUNT", f"OK waiting=0 held={MAX_FOLDERS - 1} out=0 imaged={imaged} damaged=0")
     curator.expect(f"SETTLE {long_name(MAX_NAMES - 1)}")
-    curator.expect("COUNT", f"OK waiting={MAX_FOLDERS - 1} held=0 out=0 imaged=501 damaged=0")
+    curator.expect("COUNT", f"OK waiting={MAX_FOLDERS - 1} held=0 out=0 imaged={imaged} damaged=0")
 
     server.terminate()
     assert server.wait(30) == 0, "the server didn't stop cleanly"
