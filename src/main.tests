@@ -140,6 +140,18 @@ test "the server won't start with a token for two roles, or a name that isn't on
   })
 }
 
+// Restarts the server with this token for the curator bo, and returns the reply to `line`.
+fn sign_in_with(secret: Str, line: Str) -> Text {
+  send_sigterm()
+  start(["CURATORS=bo:{secret}"])
+  send("bo", line)
+}
+
+test "a token may be a phrase" {
+  phrase = "correct horse battery staple"
+  with_server(() => { expect sign_in_with(phrase, "CURATOR {phrase}") == "OK bo" })
+}
+
 test "when two curators link two names in opposite ways at once, one is refused" {
   with_server(() => {
     sign_in("bo")
