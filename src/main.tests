@@ -152,6 +152,28 @@ test "a token may be a phrase" {
   with_server(() => { expect sign_in_with(phrase, "CURATOR {phrase}") == "OK bo" })
 }
 
+type TokenPiece = Int where 0 <= it < 8
+type TokenPieces = List<TokenPiece> where it.size <= 8
+
+const token_pieces: List<Text> = ["a", "A", " ", "\t", ":", "=", "é", "curator"]
+
+// A setting can't have spaces around a token.
+fn token_of(pieces: [TokenPiece]) -> Text {
+  "<{pieces.map(piece => token_pieces[piece]).join("")}>"
+}
+
+test "any token that the server starts with signs in, and no other does" (
+  pieces: TokenPieces,
+  other_pieces: TokenPieces,
+) {
+  (secret, other) = (token_of(pieces), token_of(other_pieces))
+  (before, after) = each(("CURATOR ", ""), (" curator\t ", " \r"))
+  with_server(() => {
+    expect sign_in_with(secret, "{before}{secret}{after}") == "OK bo"
+    expect send("guest", "CURATOR {other}") == if other == secret { "OK bo" } else { "ERR denied" }
+  })
+}
+
 test "when two curators link two names in opposite ways at once, one is refused" {
   with_server(() => {
     sign_in("bo")
