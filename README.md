@@ -40,7 +40,7 @@ Make real tokens from 16 random bytes or more. Connections aren't encrypted, so 
     OK waiting=0 held=1 out=0 imaged=1 damaged=1
 
 ## The protocol
-A request is one line of UTF-8, of up to 1,024 bytes. The first is `CURATOR token` or `STATION token`. A *name* is a family, a genus and an epithet.
+A request is one line of UTF-8, of up to 1,024 bytes. The first is `CURATOR token` or `STATION token`, where the token is the rest of the line, and so can have up to 1,016 bytes. A *name* is a family, a genus and an epithet.
 
 | Who | Request | What it does |
 |-|-|-|

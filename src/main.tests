@@ -152,12 +152,12 @@ test "a token may be a phrase" {
   with_server(() => { expect sign_in_with(phrase, "CURATOR {phrase}") == "OK bo" })
 }
 
-type TokenPiece = Int where 0 <= it < 8
+type TokenPiece = Int where 0 <= it < 7
 type TokenPieces = List<TokenPiece> where it.size <= 8
 
-const token_pieces: List<Text> = ["a", "A", " ", "\t", ":", "=", "é", "curator"]
+const token_pieces: List<Text> = ["a", "A", " ", ":", "=", "é", "curator"]
 
-// A setting can't have spaces around a token.
+// The server won't start with spaces around a token, or a tab in one.
 fn token_of(pieces: [TokenPiece]) -> Text {
   "<{pieces.map(piece => token_pieces[piece]).join("")}>"
 }

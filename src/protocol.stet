@@ -20,11 +20,11 @@ pub type Edit =
 
 pub type Query = chain(Key) | folder(FolderId) | list(status: Status, after: Text) | counts
 
-// Returns the role and the token in a connection's first line.
+// Returns the role and the token in a connection's first line. The token may have spaces in it.
 pub fn parse_sign_in(line: [u8]) -> (Role, Text) {
-  text = line.utf8() else fail Refusal.denied
-  [role, token] = text.words().list() else fail Refusal.denied
-  (Role.from_name(role.lower_ascii()) else fail Refusal.denied, token)
+  text = line.trim().utf8() else fail Refusal.denied
+  [role, _, ..] = text.words().list() else fail Refusal.denied
+  (Role.from_name(role.lower_ascii()) else fail Refusal.denied, text[role.size..].trim())
 }
 
 pub fn parse(line: [u8]) -> Request {
