@@ -4,6 +4,9 @@
 - **May a folder ever go to a second station, if the first one breaks down or the folder is repaired?** The spec says that no folder goes to two, so here it never does. A folder stays with its station through any disconnect, and a repaired one has to be added under a new id.
 - **What if a dispute opens after a folder was handed out?** The station may already be photographing it, so its report still counts. But the folder isn't sent to it again until the dispute is closed.
 - **Is the family part of a name?** Here it is, so moving a species to another family is recorded as a synonym, and a dispute under one family doesn't reach the same species under another unless they're linked.
+- **Should `DISPUTE` refuse a name that isn't known yet?** Here it records the name and answers `OK`, so that a dispute can come before its folders. But then a misspelled name holds nothing back, and the curator isn't told. `SYNONYM` is the same.
+- **Are `Isoetes` and `Isoëtes` one name?** The spec only ignores case and the hybrid sign, so here they're two, and a dispute about one misses the folders of the other. Joining them would mean merging saved names.
+- **Is an `x` that's joined to its word a hybrid sign, as in `xCupressocyparis`?** Here it's a letter, since case can't tell it from the one in `Xanthium`. So that folder sorts under X, and a dispute about `×Cupressocyparis` misses it.
 
 ## Rules that must always hold
 1. No folder goes to two stations.
@@ -19,12 +22,13 @@
 - A folder's id is 1 to 64 ASCII letters, digits or any of `-_./:`, and its case counts.
 - A name is exactly three words, with no author or subspecies. Each has up to 64 bytes of letters, digits, hyphens, periods, apostrophes and hybrid signs.
 - The hybrid sign is `×`, or an `x` that stands alone. Names that differ only in case or hybrid signs are the same name, which is always shown as it was first spelled.
-- Accents count. An accented letter sorts after the plain one and before the next, so `ë` comes between `ez` and `f`. Outside the Latin alphabet the accent sorts ahead of any letter, so `ά` comes between `α` and `αα`.
+- Accents count. An accented letter sorts after the plain one and before the next, so `ë` comes between `ez` and `f`. Outside the Latin alphabet the accent sorts ahead of any letter, so `ά` comes between `α` and `αα`. Letters such as `ø`, `ł` and `æ`, which Unicode doesn't split into a letter and an accent, come after `z`.
 - Case follows Unicode's default rules, which pair `I` with `i`. So the Turkish `ı` is a letter apart from both.
 - `ADD`, `SYNONYM` and `DISPUTE` record any name that's new, as an accepted one. Names are never removed.
+- A folder that's disputed while it's out still has the status `out`, and isn't counted or listed as `held`.
 - Only `SETTLE` closes a dispute. Linking or accepting the name doesn't.
 - An accepted name can have 10,000 names under it, counting itself, and 25,000 folders, counting those that are done. An edit that would pass either gets `ERR crowded`.
 - Stations are served in the order that they asked: one gets a new folder only when each station ahead of it has one. One that disconnects, or closes its sending side while it waits, loses its place.
 - A station whose time has run out stays in line for as long as the queue has folders. So `NEXT 0` may wait for the stations ahead to take theirs.
-- A station has one connection at a time, and a second gets `ERR busy`.
+- A station has one connection at a time, and a second gets `ERR busy`. A connection that dies without closing keeps its seat and its place in line for a few minutes.
 - A station has one unreported folder at a time, apart from any that a dispute held back while it was out. It gets those again, ahead of the queue, once they're released. If it then has several to report, they come in order of id.

@@ -58,7 +58,7 @@ A request is one line of UTF-8, of up to 1,024 bytes. The first is `CURATOR toke
 
 A listing is `OK n` and then n lines. A change is confirmed only once it's on disk. A refused request changes nothing, and gets `ERR` and a word that src/refusal.stet explains.
 
-The server closes the connection after a failed sign-in, and after `ERR unknown`, `ERR long` (the line is too long), `ERR full` (there are too many clients) or `ERR down` (a change couldn't be saved). After `ERR down` or no reply, the change may or may not have happened, and it's safe to send the request again.
+The server closes the connection after a failed sign-in, and after `ERR unknown`, `ERR long` (the line is too long), `ERR full` (there are too many clients) or `ERR down` (a change couldn't be saved). After `ERR down` or no reply, the change may or may not have happened, and it's safe to send the request again. If it had happened, `ADD` then gets `ERR exists`, and `REMOVE` gets `ERR missing`.
 
 ## What's proved
 These hold after any series of changes, for the calls that return, and take the store library's word for its tables and indexes. That no call panics or runs forever is only tested.
@@ -73,7 +73,7 @@ The first three are also checked before each change is saved.
 
 **Of a station's requests:**
 - The folder that's chosen for a station has no disputed name in its chain.
-- If the station has a folder to report that no dispute holds back, it gets one of those. Otherwise, if any waiting folder is free of disputes, it gets the first of them by accepted family, genus and epithet, and then by id.
+- Once its turn has come, if the station has a folder to report that no dispute holds back, it gets one of those. Otherwise, if any waiting folder is free of disputes, it gets the first of them by accepted family, genus and epithet, and then by id.
 - A report is accepted exactly when the folder is out with that station, or it repeats that station's report.
 - Neither changes any other folder, or any name.
 
@@ -92,5 +92,5 @@ The proofs about edits and folders start from a request that has been parsed, wi
 - Ignoring case and hybrid signs, on generated names and on every letter in Unicode that has a case.
 - That a refused edit's draft is discarded, and that a saved change survives crashes and disk faults.
 - Sign-in, one connection for each station, and that no token is sent back, logged or saved.
-- When each waiting station's turn comes.
+- That stations get their turns in the order that they asked, and that none is left waiting or told `NONE` while there's a folder for it.
 - That an edit to the largest group that the quotas allow fits in one change, which test/run.py tries on the built server.
