@@ -1,30 +1,33 @@
 # Notes
 
 ## Open questions
-- **May a folder ever go to a second station, if the first one breaks down or the folder is repaired?** The spec says that no folder goes to two, so here it never does. A folder stays with its station through any disconnect, and a repaired one has to be added under a new id.
-- **What if a dispute opens after a folder was handed out?** The station may already be photographing it, so its report still counts. But the folder isn't sent to it again until the dispute is closed.
-- **Is the family part of a name?** Here it is, so moving a species to another family is recorded as a synonym, and a dispute under one family doesn't reach the same species under another unless they're linked.
-- **Should `DISPUTE` refuse a name that isn't known yet?** Here it records the name and answers `OK`, so that a dispute can come before its folders. But then a misspelled name holds nothing back, and the curator isn't told. `SYNONYM` is the same.
-- **Are `Isoetes` and `Isoëtes` one name?** The spec only ignores case and the hybrid sign, so here they're two, and a dispute about one misses the folders of the other. Joining them would mean merging saved names.
-- **Is an `x` that's joined to its word a hybrid sign, as in `xCupressocyparis`?** Here it's a letter, since case can't tell it from the one in `Xanthium`. So that folder sorts under X, and a dispute about `×Cupressocyparis` misses it.
+None.
 
 ## Rules that must always hold
 1. No folder goes to two stations.
 2. Following synonyms from any name ends at one accepted name. An edit that would make a loop is refused.
-3. No station is given a folder whose chain passes through a disputed name, and closing the dispute lets the folder go.
+3. No station is given a folder whose chain passes through a disputed name, however that name has been respelled. Closing the dispute lets the folder go.
 4. The folder that leaves the queue is the first by accepted family, genus and epithet, whatever their case or hybrid signs.
 5. Nothing that the server has confirmed is lost, even if a station drops or the power fails.
-6. A folder keeps its label, and only goes from waiting to out to reported. A report can be repeated, but not changed.
+6. A folder keeps its label, and only goes from waiting to out to reported. A report can be repeated, but not changed. Respelling a name isn't a change of label.
 7. Only a curator edits the herbarium, and a station takes and reports folders only under its own name.
+8. `DISPUTE` gets `OK` exactly when the name is already known, and it never records a name.
+9. `NAME` changes nothing but that one name's being known and how it's spelled. No other command changes a spelling.
 
 ## Other rules
+- A folder never goes to a second station, even if the first one breaks down or the folder is repaired. It stays with its station through any disconnect, and a repaired one has to be added under a new id.
+- A report counts even if a dispute opened after the folder was handed out. But the folder isn't sent to its station again until the dispute is closed.
 - Folders with the same accepted name go out in order of id, compared byte by byte.
 - A folder's id is 1 to 64 ASCII letters, digits or any of `-_./:`, and its case counts.
 - A name is exactly three words, with no author or subspecies. Each has up to 64 bytes of letters, digits, hyphens, periods, apostrophes and hybrid signs.
-- The hybrid sign is `×`, or an `x` that stands alone. Names that differ only in case or hybrid signs are the same name, which is always shown as it was first spelled.
-- Accents count. An accented letter sorts after the plain one and before the next, so `ë` comes between `ez` and `f`. Outside the Latin alphabet the accent sorts ahead of any letter, so `ά` comes between `α` and `αα`. Letters such as `ø`, `ł` and `æ`, which Unicode doesn't split into a letter and an accent, come after `z`.
+- The family is part of a name. So moving a species to another family is recorded as a synonym, and a dispute under one family doesn't reach the same species under another unless they're linked.
+- The hybrid sign is `×`, or an `x` that stands alone. An `x` that's joined to its word is a letter, so `xCupressocyparis` sorts under X, and isn't `×Cupressocyparis`.
+- Names that differ only in case or hybrid signs are the same name. Every reply shows it as `NAME` last spelled it, or else as it was first spelled, also for a folder that's out or reported.
+- Accents count, so `Isoetes` and `Isoëtes` are two names. An accented letter sorts after the plain one and before the next, so `ë` comes between `ez` and `f`. Outside the Latin alphabet the accent sorts ahead of any letter, so `ά` comes between `α` and `αα`. Letters such as `ø`, `ł` and `æ`, which Unicode doesn't split into a letter and an accent, come after `z`.
 - Case follows Unicode's default rules, which pair `I` with `i`. So the Turkish `ı` is a letter apart from both.
-- `ADD`, `SYNONYM` and `DISPUTE` record any name that's new, as an accepted one. Names are never removed.
+- `ADD`, `SYNONYM` and `NAME` record any name that's new, as an accepted one with no dispute. `SYNONYM` does so because a synonym table is often loaded before its folders.
+- A name that's been recorded is known for good, even if it has no folders. So is every name in saved data, including one that an earlier version recorded by `DISPUTE` alone.
+- `DISPUTE` of a name that isn't known gets `ERR missing`. One about a known name is never refused for its size, and can be repeated.
 - A folder that's disputed while it's out still has the status `out`, and isn't counted or listed as `held`.
 - Only `SETTLE` closes a dispute. Linking or accepting the name doesn't.
 - An accepted name can have 10,000 names under it, counting itself, and 25,000 folders, counting those that are done. An edit that would pass either gets `ERR crowded`.
