@@ -48,6 +48,7 @@ A request is one line of UTF-8, of up to 1,024 bytes. The first is `CURATOR toke
 | Station | `IMAGED id`, `DAMAGED id` | Reports its folder. Until then, `NEXT` gives the same folder again, even on a new connection |
 | Curator | `ADD id name` | Adds a folder, under the name on its label |
 | Curator | `REMOVE id` | Removes a folder that hasn't been handed out |
+| Curator | `NAME name` | Records a name that's new. One that's known is shown from now on as it's spelled here, which can only change such things as its case and hybrid signs |
 | Curator | `SYNONYM name = name` | Makes the first name a synonym of the second, in place of any link that it had |
 | Curator | `ACCEPT name` | Makes a name accepted again |
 | Curator | `DISPUTE name`, `SETTLE name` | Opens or closes a dispute |

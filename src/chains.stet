@@ -44,6 +44,13 @@ pub spec fn Taxonomy.adds_names(self, before: Taxonomy, typed: [Name]) -> Bool {
   }
 }
 
+// Whether `typed` is now known and spelled that way, and every other name is as it was `before`.
+pub spec fn Taxonomy.sets_spelling(self, before: Taxonomy, typed: Name) -> Bool {
+  every key: Key {
+    @spelling_of(key) == if key == typed.key { typed.spelling } else { before.spelling_of(key) }
+  }
+}
+
 // Whether `key` now links to `target`, and every other link is as it was `before`.
 pub spec fn Taxonomy.sets_link(self, before: Taxonomy, key: Key, target: Key?) -> Bool {
   every name: Key {

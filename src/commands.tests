@@ -56,6 +56,32 @@ test "a chain shows which of its names are disputed" {
   expect request(edit state, "SETTLE Poaceae Poa annua") == "ERR missing"
 }
 
+test "a respelled name keeps its link, its synonyms and its dispute" {
+  var state = state_after([
+    "ADD F1 aceraceae acer rubrum",
+    "SYNONYM aceraceae acer rubrum = sapindaceae acer rubrum",
+    "DISPUTE aceraceae acer rubrum",
+    "NAME Aceraceae Acer rubrum",
+  ])
+  expect request(edit state, "CHAIN aceraceae acer rubrum")
+    == "OK 2\nAceraceae Acer rubrum disputed\nsapindaceae acer rubrum"
+  expect request(edit state, "NAME Sapindaceae Acer rubrum") == "OK"
+  expect request(edit state, "FOLDER F1")
+    == "OK F1 held - Aceraceae Acer rubrum = Sapindaceae Acer rubrum"
+}
+
+test "NAME records a new name as accepted, can be repeated, and can take a hybrid sign away" {
+  var state = State.new()
+  for (typed, shown) in [
+    ("Rosaceae Rosa x alba", "Rosaceae Rosa ×alba"),
+    ("Rosaceae Rosa x alba", "Rosaceae Rosa ×alba"),
+    ("Rosaceae Rosa alba", "Rosaceae Rosa alba"),
+  ] {
+    expect request(edit state, "NAME {typed}") == "OK"
+    expect request(edit state, "CHAIN ROSACEAE ROSA ALBA") == "OK 1\n{shown}"
+  }
+}
+
 // Has a folder of each status, whose id is that status.
 fn one_of_each() -> State {
   var state = state_after([

@@ -130,6 +130,21 @@ test "only a curator can edit the herbarium" {
   })
 }
 
+test "a name that's malformed, or comes from a station, isn't recorded" {
+  with_server(() => {
+    for request in ["NAME", "NAME Poaceae Poa", "NAME Poaceae Poa annua L."] {
+      expect send("ann", request) == "ERR bad"
+    }
+
+    sign_in("s1")
+    for request in ["NAME Poaceae Poa annua", "DISPUTE Poaceae Poa annua"] {
+      expect send("s1", request) == "ERR denied"
+    }
+
+    expect send("ann", "CHAIN Poaceae Poa annua") == "ERR missing"
+  })
+}
+
 test "the server won't start with a token for two roles, or a name that isn't one word" {
   setting = each("STATIONS=s1:{token("ann")}", "STATIONS=north room:{token("s1")}")
   with_server(() => {
@@ -214,6 +229,55 @@ test "a station is told the name on its folder and the accepted one, even after 
   })
 }
 
+test "a new spelling shows on a folder that's out or reported, and is kept through a restart" {
+  (capitals, respelled) = ("LAMIACEAE MENTHA PIPERITA", "Lamiaceae Mentha ×piperita")
+  stop = each(Stop.all)
+  with_server(() => {
+    for station in ["s1", "s2"] { sign_in(station) }
+    expect send("ann", "ADD F1 {capitals}") == "OK"
+    expect send("s1", "NEXT 0") == "OK F1 {capitals} = {capitals}"
+    expect send("ann", "NAME Lamiaceae Mentha x piperita") == "OK"
+    expect send("s1", "NEXT 0") == "OK F1 {respelled} = {respelled}"
+    expect send("s1", "IMAGED F1") == "OK"
+    expect send("ann", "ADD F2 lamiaceae mentha piperita") == "OK"
+
+    restart(stop)
+    expect send("ann", "FOLDER F1") == "OK F1 imaged s1 {respelled} = {respelled}"
+  })
+}
+
+test "a name can be recorded and disputed before its folders, while a station waits" {
+  with_server(() => {
+    sign_in("s1")
+    send_ahead("s1", "NEXT 2")
+    for request in [
+      "NAME Rosaceae Rubus idaeus",
+      "DISPUTE Rosaceae Rubus idaeus",
+      "ADD F1 ROSACEAE RUBUS IDAEUS",
+    ] {
+      expect send("ann", request) == "OK"
+    }
+
+    expect receive("s1") == "NONE"
+    expect send("ann", "SETTLE Rosaceae Rubus idaeus") == "OK"
+    expect send("s1", "NEXT 0") == "OK F1 Rosaceae Rubus idaeus = Rosaceae Rubus idaeus"
+  })
+}
+
+test "when a name is respelled and disputed at once, neither edit undoes the other" {
+  with_server(() => {
+    expect send("ann", "ADD F1 a b c") == "OK"
+    for name in ["bo", "s1"] { sign_in(name) }
+    replies = simulate(
+      only: [],
+      () => tasks.all(() => send("ann", "NAME A b x c"), () => send("bo", "DISPUTE A B C")),
+    )
+    expect replies == ("OK", "OK")
+    expect send("ann", "CHAIN a b c") == "OK 1\nA b ×c disputed"
+    expect send("s1", "NEXT 0") == "NONE"
+  })
+}
+
 test "stations that ask at once never get the same folder" {
   with_server(() => {
     for id in ["F1", "F2"] { expect send("ann", "ADD {id} A b c") == "OK" }
@@ -253,6 +317,7 @@ test "a dispute that's being saved already holds back its folders from a station
 }
 
 test "a request that's repeated while the first is being saved isn't confirmed early" {
+  request = each("SETTLE A a a", "NAME A A A", "NAME B b b")
   with_server(() => {
     expect send("ann", "DISPUTE A a a") == "OK"
     sign_in("bo")
@@ -260,7 +325,7 @@ test "a request that's repeated while the first is being saved isn't confirmed e
 
     // The second finds nothing left to change, but a power failure could still undo the first.
     for curator in curators {
-      expect write_bytes(curator, "SETTLE A a a\n", 100ms).bytes().is_empty()
+      expect write_bytes(curator, "{request}\n", 100ms).bytes().is_empty()
     }
 
     for curator in curators { expect receive(curator) == "OK" }
@@ -580,6 +645,8 @@ test "whatever fails, a request is carried out in full or not at all, and a conf
   step = each<Step>(
     :add(7, 5, :plain),
     :remove(1),
+    :name(5, :plain),
+    :name(3, :hybrid),
     :synonym(3, 5, :plain, :plain),
     :accept(2, :plain),
     :settle(3, :plain),

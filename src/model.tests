@@ -34,9 +34,12 @@ fn typed(plant: Plant, spelling: Spelling = :plain) -> Text {
   }
 }
 
+fn shown(plant: Plant, spelling: Spelling) -> Text { typed(plant, spelling).replace(" x ", " ×") }
+
 pub type Step =
   | add(Slot, Plant, Spelling)
   | remove(Slot)
+  | name(Plant, Spelling)
   | synonym(Plant, Plant, Spelling, Spelling)
   | accept(Plant, Spelling)
   | dispute(Plant, Spelling)
@@ -48,6 +51,7 @@ pub fn Step.line(self) -> Text {
   match self {
     :add(slot, plant, spelling) => "ADD {ids[slot]} {typed(plant, spelling)}"
     :remove(slot) => "REMOVE {ids[slot]}"
+    :name(plant, spelling) => "NAME {typed(plant, spelling)}"
     :synonym(plant, target, spelling, target_spelling) =>
       "SYNONYM {typed(plant, spelling)} = {typed(target, target_spelling)}"
     :accept(plant, spelling) => "ACCEPT {typed(plant, spelling)}"
@@ -89,6 +93,7 @@ pub fn Model.take_step(edit self, step: Step) -> Text {
       if folder.station is not none { return "ERR taken" }
       @folders.swap_remove(slot)
     }
+    :name(plant, spelling) => @spellings[plant] = shown(plant, spelling)
     :synonym(plant, target, spelling, target_spelling) => {
       if @chain(target).has(plant) { return "ERR cycle" }
       @record(plant, spelling)
@@ -124,9 +129,7 @@ pub fn Model.take_step(edit self, step: Step) -> Text {
 }
 
 fn Model.record(edit self, plant: Plant, spelling: Spelling) {
-  if not @spellings.has(plant) {
-    @spellings[plant] = typed(plant, spelling).replace(" x ", " ×")
-  }
+  if not @spellings.has(plant) { @spellings[plant] = shown(plant, spelling) }
 }
 
 fn Model.chain(self, plant: Plant) -> List<Plant> {

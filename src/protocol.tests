@@ -1,6 +1,6 @@
 const vocabulary: List<Text> = [
   "ADD", "REMOVE", "SYNONYM", "ACCEPT", "DISPUTE", "SETTLE", "CHAIN", "FOLDER", "LIST", "COUNT",
-  "NEXT", "IMAGED", "DAMAGED", "=", "x", "×", "Rosa", "held", "0", "99999999999999999999",
+  "NEXT", "IMAGED", "DAMAGED", "NAME", "=", "x", "×", "Rosa", "held", "0", "99999999999999999999",
 ]
 
 test "any line is parsed or refused" (command: u8, words: [u8], tail: [u8]) {

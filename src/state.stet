@@ -80,6 +80,27 @@ pub fn State.remove_folder(edit self, id: Str) {
   @folders.remove(id)
 }
 
+pub fn State.spell(edit self, name: Name) {
+  spec before = old self
+  claim succeeds and @taxonomy.sets_spelling(before.taxonomy, name)
+  claim @taxonomy.has_same_links(before.taxonomy) and @taxonomy.has_same_disputes(before.taxonomy)
+  claim identical(@folders, before.folders)
+
+  // No folder gets past a dispute, or is held back or misfiled, because a name was respelled.
+  claim every id: Text {
+    if before.is_valid() and @folders.row(id) is some(folder) {
+      @is_held_back(folder) == before.is_held_back(folder)
+        and @sort_key(id, folder) == before.sort_key(id, folder)
+    }
+  } by {
+    if before.is_valid() and @folders.row(id) is some(folder) {
+      taxonomy.same_links_same_chain(before.taxonomy, @taxonomy, folder.label)
+    }
+  }
+
+  @taxonomy.spell(name)
+}
+
 pub fn State.make_synonym(edit self, name: Name, target: Name) {
   spec before = old self
   claim if before.is_valid() {

@@ -71,7 +71,7 @@ pub fn Taxonomy.chain(self, key: Key) -> List<Key> {
   chain
 }
 
-// A new name starts out accepted. One that's already known keeps its first spelling.
+// A new name starts out accepted. One that's already known keeps its spelling.
 pub fn Taxonomy.record(edit self, name: Name) {
   claim @knows(name.key) and @has_same_links(old self) and @has_same_disputes(old self)
   claim @adds_names(old self, [name])
@@ -84,6 +84,17 @@ pub fn Taxonomy.record(edit self, name: Name) {
   if @has(name.key) { return }
   filing = Filing { accepted: name.key, is_held: false }
   @entries.insert(name.key, Entry { spelling: name.spelling, filing })
+}
+
+// Records a name if it's new, and shows it from now on as it's spelled here. Links and folders
+// refer to a name by its key, so none of them has to change.
+pub fn Taxonomy.spell(edit self, name: Name) {
+  claim @sets_spelling(old self, name)
+  claim @has_same_links(old self) and @has_same_disputes(old self)
+  claim if old @is_valid() { @is_valid() }
+
+  @record(name)
+  @entries.put(name.key, Entry { ..@entry(name.key), spelling: name.spelling })
 }
 
 // Makes a name a synonym of `target`, or with none, an accepted name. Returns the names whose
