@@ -51,11 +51,15 @@ A request is one line of UTF-8, of up to 1,024 bytes. The first is `CURATOR toke
 | Curator | `NAME name` | Records a name that's new. One that's known is shown from now on as it's spelled here, which can only change such things as its case and hybrid signs |
 | Curator | `SYNONYM name = name` | Makes the first name a synonym of the second, in place of any link that it had |
 | Curator | `ACCEPT name` | Makes a name accepted again |
-| Curator | `DISPUTE name`, `SETTLE name` | Opens or closes a dispute |
+| Curator | `DISPUTE name`, `SETTLE name` | Opens or closes a dispute about a known name. Any other name gets `ERR missing` |
 | Both | `CHAIN name` | Lists the names from this one to the accepted one, with `disputed` after each that is |
 | Both | `FOLDER id` | Gives `OK id status station label = accepted name`, with `-` for no station |
 | Both | `LIST status [id]` | Lists up to 100 such lines, by id, starting after `id` |
 | Both | `COUNT` | Counts the folders of each status: `waiting`, `held`, `out`, `imaged` and `damaged` |
+
+A name is *known* once `ADD`, `SYNONYM` or `NAME` has recorded it. To dispute one before its folders arrive, send `NAME` first.
+
+Accents count, and an `x` that's joined to its word is a letter. So if `Isoetes` and `Isoëtes` are both in use, or `xpiperita` and `×piperita`, they're two names. A dispute about one doesn't hold the other's folders until a curator makes the other a synonym of it.
 
 A listing is `OK n` and then n lines. A change is confirmed only once it's on disk. A refused request changes nothing, and gets `ERR` and a word that src/refusal.stet explains.
 
@@ -79,9 +83,10 @@ The first three are also checked before each change is saved.
 - Neither changes any other folder, or any name.
 
 **Of a curator's edits:**
-- One that's accepted adds or removes that folder, or sets that link or dispute, and records any name that's new. Every other name, spelling, link and dispute stays as it was, and so does every other folder's label, station and report.
+- One that's accepted adds or removes that folder, or sets that spelling, link or dispute. Only `ADD`, `SYNONYM` and `NAME` record a name that's new. Every other name, spelling, link and dispute stays as it was, and so does every other folder's label, station and report.
+- `NAME` changes no folder at all, nor where one sorts or whether a dispute holds it back.
 - `ADD` is refused exactly when its id is taken or its group would be over a quota, and `SYNONYM` exactly when it would make a loop or its group would be over a quota.
-- `REMOVE` is accepted exactly when the folder is there and hasn't been handed out, `ACCEPT` and `SETTLE` exactly when the name is known, and `DISPUTE` always.
+- `REMOVE` is accepted exactly when the folder is there and hasn't been handed out, `ACCEPT`, `DISPUTE` and `SETTLE` exactly when the name is known, and `NAME` always.
 
 **Of a client that has signed in:**
 - Only a curator can make those edits. Only a station can take or report a folder, and only under its own name.

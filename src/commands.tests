@@ -56,6 +56,35 @@ test "a chain shows which of its names are disputed" {
   expect request(edit state, "SETTLE Poaceae Poa annua") == "ERR missing"
 }
 
+test "a dispute is refused if it drops an accent, or takes a joined x for a hybrid sign" {
+  var state =
+    state_after(["ADD F1 Isoetaceae Isoëtes lacustris", "ADD F2 Lamiaceae Mentha xpiperita"])
+  for name in ["Isoetaceae Isoetes lacustris", "Lamiaceae Mentha x piperita"] {
+    expect request(edit state, "DISPUTE {name}") == "ERR missing"
+  }
+
+  expect request(edit state, "COUNT") == "OK waiting=2 held=0 out=0 imaged=0 damaged=0"
+}
+
+test "a dispute holds the folders of another spelling only once that's made a synonym" {
+  (disputed, other) = ("Isoetaceae Isoëtes lacustris", "Isoetaceae Isoetes lacustris")
+  var state = state_after(["ADD F1 {disputed}", "ADD F2 {other}", "DISPUTE {disputed}"])
+  expect request(edit state, "FOLDER F2") == "OK F2 waiting - {other} = {other}"
+  expect request(edit state, "SYNONYM {other} = {disputed}") == "OK"
+  expect request(edit state, "FOLDER F2") == "OK F2 held - {other} = {disputed}"
+}
+
+test "a known name can be disputed, and disputed again, even if it has no folders" {
+  var state = state_after([
+    "ADD F1 Poaceae Poa annua",
+    "REMOVE F1",
+    "SYNONYM Poaceae Poa supina = Poaceae Ochlopoa supina",
+  ])
+  for name in ["Poaceae Poa annua", "Poaceae Poa supina", "Poaceae Ochlopoa supina"] {
+    for _ in 0..2 { expect request(edit state, "DISPUTE {name}") == "OK" }
+  }
+}
+
 test "a respelled name keeps its link, its synonyms and its dispute" {
   var state = state_after([
     "ADD F1 aceraceae acer rubrum",

@@ -229,6 +229,33 @@ test "a station is told the name on its folder and the accepted one, even after 
   })
 }
 
+test "a mistyped dispute is refused, and records nothing" {
+  with_server(() => {
+    sign_in("s1")
+    expect send("ann", "ADD F1 Asteraceae Aster laevis") == "OK"
+    expect send("ann", "DISPUTE Asteraceae Aster levis") == "ERR missing"
+    expect send("ann", "CHAIN Asteraceae Aster levis") == "ERR missing"
+
+    expect send("ann", "DISPUTE asteraceae ASTER laevis") == "OK"
+    expect send("s1", "NEXT 0") == "NONE"
+    expect send("ann", "FOLDER F1")
+      == "OK F1 held - Asteraceae Aster laevis = Asteraceae Aster laevis"
+  })
+}
+
+test "a dispute that races with its name's first folder gets OK only if it holds that folder" {
+  with_server(() => {
+    sign_in("bo")
+    (added, disputed) = simulate(
+      only: [],
+      () => tasks.all(() => send("ann", "ADD F1 A b c"), () => send("bo", "DISPUTE A b c")),
+    )
+    expect added == "OK" and disputed is "OK" | "ERR missing"
+    status = if disputed == "OK" { "held" } else { "waiting" }
+    expect send("ann", "FOLDER F1") == "OK F1 {status} - A b c = A b c"
+  })
+}
+
 test "a new spelling shows on a folder that's out or reported, and is kept through a restart" {
   (capitals, respelled) = ("LAMIACEAE MENTHA PIPERITA", "Lamiaceae Mentha ×piperita")
   stop = each(Stop.all)
@@ -319,7 +346,7 @@ test "a dispute that's being saved already holds back its folders from a station
 test "a request that's repeated while the first is being saved isn't confirmed early" {
   request = each("SETTLE A a a", "NAME A A A", "NAME B b b")
   with_server(() => {
-    expect send("ann", "DISPUTE A a a") == "OK"
+    for line in ["NAME A a a", "DISPUTE A a a"] { expect send("ann", line) == "OK" }
     sign_in("bo")
     set_disk_fault(:slow(1s))
 
@@ -424,7 +451,7 @@ test "a station whose own folder has just been disputed goes to the back of the 
 test "a station that won't wait still gets a folder, if there's one to spare for it" {
   with_server(() => {
     for station in stations { sign_in(station) }
-    expect send("ann", "DISPUTE A a a") == "OK"
+    for line in ["NAME A a a", "DISPUTE A a a"] { expect send("ann", line) == "OK" }
     for number in 1..=3 { expect send("ann", "ADD F{number} A a a") == "OK" }
     for station in ["s1", "s2"] { expect send(station, "NEXT") == "" }
 
@@ -458,6 +485,7 @@ test "no station is passed in line or left waiting, whatever is being saved as i
 ) {
   with_server(() => {
     for station in stations { sign_in(station) }
+    for name in ["A a a", "B b b"] { expect send("ann", "NAME {name}") == "OK" }
     if owner is some(place) {
       expect send("ann", "ADD F0 A a a") == "OK"
       expect send(stations[place], "NEXT") == "OK F0 A a a = A a a"
@@ -495,7 +523,7 @@ test "a station is told NONE only if the stations ahead of it leave no folder fo
   (sync_time, seconds) = (each(100ms, 3s), each(0, 1))
   with_server(() => {
     for station in stations { sign_in(station) }
-    expect send("ann", "DISPUTE A a a") == "OK"
+    for line in ["NAME A a a", "DISPUTE A a a"] { expect send("ann", line) == "OK" }
     for number in 0..folder_count { expect send("ann", "ADD F{number} A a a") == "OK" }
     for station in stations[..ahead] { send_ahead(station, "NEXT") }
 

@@ -104,8 +104,8 @@ pub fn Model.take_step(edit self, step: Step) -> Text {
       if not @spellings.has(plant) { return "ERR missing" }
       @synonyms.swap_remove(plant)
     }
-    :dispute(plant, spelling) => {
-      @record(plant, spelling)
+    :dispute(plant, _) => {
+      if not @spellings.has(plant) { return "ERR missing" }
       @disputed.add(plant)
     }
     :settle(plant, _) => {

@@ -16,7 +16,7 @@ pub type Edit =
   | name(Name)
   | synonym(name: Name, target: Name)
   | accept(Key)
-  | dispute(Name)
+  | dispute(Key)
   | settle(Key)
 
 pub type Query = chain(Key) | folder(FolderId) | list(status: Status, after: Text) | counts
@@ -45,7 +45,7 @@ pub fn parse(line: [u8]) -> Request {
       :edit_herbarium(:synonym(parse_name(arguments[..at]), parse_name(arguments[at + 1..])))
     }
     "ACCEPT" => :edit_herbarium(:accept(parse_name(arguments).key))
-    "DISPUTE" => :edit_herbarium(:dispute(parse_name(arguments)))
+    "DISPUTE" => :edit_herbarium(:dispute(parse_name(arguments).key))
     "SETTLE" => :edit_herbarium(:settle(parse_name(arguments).key))
     "CHAIN" => :query(:chain(parse_name(arguments).key))
     "FOLDER" => :query(:folder(parse_only_id(arguments)))

@@ -137,15 +137,17 @@ pub fn State.accept(edit self, key: Key) {
   @refile(@taxonomy.link(key, none))
 }
 
-// A name can be disputed before any of its folders are added.
-pub fn State.dispute(edit self, name: Name) {
+// An unknown name may be a typing mistake. A dispute about it would hold nothing back, and a folder
+// can't be called back once it's out, so the curator has to be told.
+pub fn State.dispute(edit self, key: Key) {
   spec before = old self
-  claim succeeds and @taxonomy.sets_dispute(before.taxonomy, name.key, true)
-  claim @taxonomy.adds_names(before.taxonomy, [name]) and @taxonomy.has_same_links(before.taxonomy)
+  claim if before.taxonomy.knows(key) { succeeds } else { fails :missing }
+  claim if succeeds { @taxonomy.sets_dispute(before.taxonomy, key, true) }
+  claim @taxonomy.has_same_names(before.taxonomy) and @taxonomy.has_same_links(before.taxonomy)
   claim @folders.differs_only_in_filing(before.folders)
 
-  @taxonomy.record(name)
-  @refile(@taxonomy.set_disputed(name.key, true))
+  if not @taxonomy.has(key) { fail Refusal.missing }
+  @refile(@taxonomy.set_disputed(key, true))
 }
 
 pub fn State.settle(edit self, key: Key) {

@@ -94,6 +94,7 @@ test "a folder stays held until every dispute in its chain is closed" {
 
 test "a dispute holds back the folders that are added or linked later, and outlasts a new link" {
   var state = state_after([
+    "NAME B b b",
     "DISPUTE B b b",
     "ADD b B b b",
     "ADD a A a a",

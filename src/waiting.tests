@@ -55,7 +55,7 @@ fn summary(deliveries: [Delivery]) -> Text {
 }
 
 test "when a dispute is closed, its folders go at once to the stations that have waited longest" {
-  setup = "DISPUTE A a a\nADD a1 A a a\nADD a2 A a a\n"
+  setup = "NAME A a a\nDISPUTE A a a\nADD a1 A a a\nADD a2 A a a\n"
   clients = [
     curator(100, [send(0, setup), send(2_150, "SETTLE A a a\n")]),
     station("s3", 500),
