@@ -2,7 +2,7 @@
 import tasks
 import server/scenarios {
   checkpoint, close, count_files_containing, kill, power_loss, send_sigterm, set_disk_fault, start,
-  wait, write_bytes,
+  wait, write_bytes, write_file,
 }
 import ./model { opening_steps, Model, Outcome, Plant, Step }
 
@@ -409,6 +409,26 @@ test "a station can only be connected once at a time" {
     for twin in ["x", "y"] { close(twin) }
     wait(10ms)
     sign_in("s1")
+  })
+}
+
+// ## Old data
+
+// The last version in which DISPUTE recorded names saved this, after `DISPUTE Rosaceae Rosa alba`
+// and nothing else. The zeros that padded its log are left off.
+const old_data = embed "old_data/"
+
+test "a name that an earlier version recorded by a dispute alone is known, and still disputed" {
+  with_server(() => {
+    send_sigterm()
+    for (file, contents) in old_data { write_file("old/{file}", contents) }
+    start(["--listen", "127.0.0.1:8090", "--data", "old"])
+    reconnect("ann")
+    sign_in("s1")
+
+    expect send("ann", "ADD F1 Rosaceae Rosa alba") == "OK"
+    expect send("s1", "NEXT 0") == "NONE"
+    expect send("ann", "DISPUTE Rosaceae Rosa alba") == "OK"
   })
 }
 

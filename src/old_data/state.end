@@ -1,0 +1,2 @@
+
+3045638838 1809 5 2 1635
