@@ -93,7 +93,7 @@ def check_busy_stations():
 
 def long_name(number):
     """Each word has the most bytes allowed, and Hangul takes three times as many in a name's key."""
-    return " ".join([f"{number:04}" + "각" * 20] * 3)
+    return " ".join([f"{number:04x}" + "각" * 20] * 3)
 
 
 def check_largest_group():
@@ -139,6 +139,15 @@ def check_largest_changes():
     curator.expect(f"DISPUTE {leaf}")
 
 
+def check_respelling():
+    """The largest group is now full and disputed, and this is its accepted name."""
+    curator, leaf = Client(), long_name(MAX_NAMES - 1)
+    assert leaf.upper() != leaf
+    curator.expect(f"NAME {leaf.upper()}")
+    curator.expect(f"DISPUTE {leaf}")
+    curator.expect(f"FOLDER {1:064}", f"OK {1:064} held - {long_name(1)} = {leaf.upper()}")
+
+
 server = start_server()
 try:
     check_many_stations()
@@ -146,6 +155,7 @@ try:
     check_largest_group()
     check_joining_groups()
     check_largest_changes()
+    check_respelling()
 
     server.kill()
     server.wait()
