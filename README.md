@@ -57,7 +57,7 @@ A request is one line of UTF-8, of up to 1,024 bytes. The first is `CURATOR toke
 | Both | `LIST status [id]` | Lists up to 100 such lines, by id, starting after `id` |
 | Both | `COUNT` | Counts the folders of each status: `waiting`, `held`, `out`, `imaged` and `damaged` |
 
-A name is *known* once `ADD`, `SYNONYM` or `NAME` has recorded it. To dispute one before its folders arrive, send `NAME` first.
+A name is *known* once `ADD`, `SYNONYM` or `NAME` has recorded it. To dispute one before its folders arrive, send `NAME` first, and check its spelling, since `NAME` records a mistyped name too.
 
 Accents count, and an `x` that's joined to its word is a letter. So if `Isoetes` and `Isoëtes` are both in use, or `xpiperita` and `×piperita`, they're two names. A dispute about one doesn't hold the other's folders until a curator makes the other a synonym of it.
 
@@ -70,7 +70,7 @@ These hold after any series of changes, for the calls that return, and take the 
 
 **Of every change,** including any that's added later:
 - Once a folder has a station, it never gets another, and it's never removed.
-- A folder only goes from waiting to out to reported. Its label never changes, and nor does its report.
+- A folder only goes from waiting to out to reported. Its label is always the same name, though `NAME` may respell it, and its report never changes.
 - The only folder that can leave the queue for a station is the first in it, which is never one that's held back.
 - Following synonyms from any name ends at an accepted name.
 
@@ -97,6 +97,7 @@ The proofs about edits and folders start from a request that has been parsed, wi
 - Reading a line, calling the right edit for it, and each reply, including those to `CHAIN`, `FOLDER`, `LIST` and `COUNT`. src/model.tests compares them with a plain model, and src/main.tests does that for the whole server, across restarts.
 - Ignoring case and hybrid signs, on generated names and on every letter in Unicode that has a case.
 - That a refused edit's draft is discarded, and that a saved change survives crashes and disk faults.
+- That a name which an earlier version recorded by `DISPUTE` alone is still known and disputed.
 - Sign-in, one connection for each station, and that no token is sent back, logged or saved.
 - That stations get their turns in the order that they asked, and that none is left waiting or told `NONE` while there's a folder for it.
 - That an edit to the largest group that the quotas allow fits in one change, which test/run.py tries on the built server.
