@@ -5,14 +5,16 @@ None.
 
 ## Rules that must always hold
 1. No folder goes to two stations.
-2. Following synonyms from any name ends at one accepted name. An edit that would make a loop is refused.
-3. No station is given a folder whose chain passes through a disputed name, however that name has been respelled. Closing the dispute lets the folder go.
+2. Following synonyms and moves from any name ends at one accepted name. An edit that would make a loop is refused.
+3. No station is given a folder whose chain passes through a disputed name or genus, however that name has been respelled. Closing the last such dispute lets the folder go.
 4. The folder that leaves the queue is the first by accepted family, genus and epithet, whatever their case or hybrid signs.
 5. Nothing that the server has confirmed is lost, even if a station drops or the power fails.
 6. A folder keeps its label, and only goes from waiting to out to reported. A report can be repeated, but not changed. Respelling a name isn't a change of label.
 7. Only a curator edits the herbarium, and a station takes and reports folders only under its own name.
-8. `DISPUTE` gets `OK` exactly when the name is already known, and it never records a name.
-9. `NAME` changes nothing but that one name's being known and how it's spelled. No other command changes a spelling.
+8. `DISPUTE` gets `OK` exactly when the name or genus is already known, and it never records a name.
+9. `NAME` changes nothing but how that one name is spelled, and that it and the rest of its chain are known. No other command changes a name's spelling.
+10. While a genus is moved, none of its names is accepted, whenever it was recorded. So no folder is filed under it.
+11. `SETTLE`, `UNMOVE` and a dispute about one name are never refused for their size.
 
 ## Other rules
 - A folder never goes to a second station, even if the first one breaks down or the folder is repaired. It stays with its station through any disconnect, and a repaired one has to be added under a new id.
@@ -20,17 +22,22 @@ None.
 - Folders with the same accepted name go out in order of id, compared byte by byte.
 - A folder's id is 1 to 64 ASCII letters, digits or any of `-_./:`, and its case counts.
 - A name is exactly three words, with no author or subspecies. Each has up to 64 bytes of letters, digits, hyphens, periods, apostrophes and hybrid signs.
-- The family is part of a name. So moving a species to another family is recorded as a synonym, and a dispute under one family doesn't reach the same species under another unless they're linked.
+- The family is part of a name. So moving a species to another family is recorded as a synonym, and a dispute under one family doesn't reach the same species or genus under another unless a chain passes through both.
 - The hybrid sign is `×`, or an `x` that stands alone. An `x` that's joined to its word is a letter, so `xCupressocyparis` sorts under X, and isn't `×Cupressocyparis`.
 - Names that differ only in case or hybrid signs are the same name. Every reply shows it as `NAME` last spelled it, or else as it was first spelled, also for a folder that's out or reported.
 - Accents count, so `Isoetes` and `Isoëtes` are two names. An accented letter sorts after the plain one and before the next, so `ë` comes between `ez` and `f`. Outside the Latin alphabet the accent sorts ahead of any letter, so `ά` comes between `α` and `αα`. Letters such as `ø`, `ł` and `æ`, which Unicode doesn't split into a letter and an accent, come after `z`.
 - Case follows Unicode's default rules, which pair `I` with `i`. So the Turkish `ı` is a letter apart from both.
-- `ADD`, `SYNONYM` and `NAME` record any name that's new, as an accepted one with no dispute. `SYNONYM` does so because a synonym table is often loaded before its folders.
+- `ADD`, `SYNONYM` and `NAME` record any name that's new, with no dispute of its own. It's accepted unless its genus is moved. `SYNONYM` does so because a synonym table is often loaded before its folders.
+- A move records a name in the new family only when a chain needs it. So it records none for a name that has a link of its own, even one that's new in that `SYNONYM`, and a genus can be moved to a family in which it's still unknown.
+- A name that a move records takes its family as `MOVE` spelled it, and its other words as the old name is then spelled. Respelling the old name later doesn't respell the new one.
+- A name in a moved or disputed genus is still unknown until it's recorded, so `CHAIN`, `ACCEPT`, `DISPUTE` and `SETTLE` of it get `ERR missing`.
+- A name can't lose its own link while its genus is moved, since `ACCEPT` gets `ERR moved`. `SYNONYM` can point it at the new family, and that link then outlasts `UNMOVE`.
 - A name that's been recorded is known for good, even if it has no folders. So is every name in saved data, including one that an earlier version recorded by `DISPUTE` alone.
 - `DISPUTE` of a name that isn't known gets `ERR missing`. One about a known name is never refused for its size, and can be repeated.
 - A folder that's disputed while it's out still has the status `out`, and isn't counted or listed as `held`.
-- Only `SETTLE` closes a dispute. Linking or accepting the name doesn't.
-- An accepted name can have 10,000 names under it, counting itself, and 25,000 folders, counting those that are done. An edit that would pass either gets `ERR crowded`.
+- Only `SETTLE` closes a dispute, and a genus's dispute is separate from those of its names. Linking, accepting, moving or unmoving neither closes one nor copies it.
+- An accepted name can have 10,000 names under it, counting itself, and 25,000 folders, counting those that are done. An edit that would pass either gets `ERR crowded`. That includes `MOVE`, and `NAME` of a new name in a moved genus. A move that would also make a loop gets `ERR cycle`.
+- A genus has no quota of its own.
 - Stations are served in the order that they asked: one gets a new folder only when each station ahead of it has one. One that disconnects, or closes its sending side while it waits, loses its place.
 - A station whose time has run out stays in line for as long as the queue has folders. So `NEXT 0` may wait for the stations ahead to take theirs.
 - A station has one connection at a time, and a second gets `ERR busy`. A connection that dies without closing keeps its seat and its place in line for a few minutes.
