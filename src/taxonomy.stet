@@ -112,7 +112,7 @@ pub fn Taxonomy.link(edit self, key: Key, target: Key?) -> List<Key> {
 
   if target is some(next) and @chain(next).has(key) { fail Refusal.cycle }
   @entries.put(key, Entry { ..@entry(key), synonym_of: target })
-  @refresh_from(key)
+  @refresh_from([key])
 }
 
 // Opens or closes a dispute. Returns the names whose filing may have changed.
@@ -123,19 +123,20 @@ pub fn Taxonomy.set_disputed(edit self, key: Key, is_disputed: Bool) -> List<Key
   claim @lists_changes(old self, result)
 
   @entries.put(key, Entry { ..@entry(key), is_disputed })
-  @refresh_from(key)
+  @refresh_from([key])
 }
 
-// Works out the filing of a name again, and of every name whose chain passes through it. Returns
-// those names.
-fn Taxonomy.refresh_from(edit self, start: Key) -> List<Key> {
+// Works out the filings of `starts` again, and of every name whose chain passes through one of
+// them. Returns the names that changed. If each start comes before those that its chain passes
+// through, no name changes twice.
+fn Taxonomy.refresh_from(edit self, starts: [Key]) -> List<Key> {
   claim @has_same_names(old self) and @has_same_links(old self) and @has_same_disputes(old self)
-  claim if every key: Key { key == start or (old self).is_current(key) } { @is_valid() }
+  claim if every key: Key { starts.has(key) or (old self).is_current(key) } { @is_valid() }
   claim @lists_changes(old self, result)
 
-  var stale: List<Key> = [start], refreshed = List<Key>()
+  var stale = copy starts, refreshed = List<Key>()
   while stale.pop() is some(key) {
-    invariant if every other: Key { other == start or (old self).is_current(other) } {
+    invariant if every other: Key { starts.has(other) or (old self).is_current(other) } {
       every other: Key { @is_current(other) or stale.has(other) }
     }
 
@@ -144,7 +145,10 @@ fn Taxonomy.refresh_from(edit self, start: Key) -> List<Key> {
       and @has_same_disputes(old self)
     invariant @lists_changes(old self, refreshed)
 
-    @entries.put(key, @refreshed_entry(key))
+    was = @entry(key)
+    now = @refreshed_entry(key, was)
+    if now == was { continue }
+    @entries.put(key, now)
     stale.append(@entries.all_with_key(it => it.synonym_of, key).keys())
     refreshed.push(key)
   }
@@ -152,8 +156,7 @@ fn Taxonomy.refresh_from(edit self, start: Key) -> List<Key> {
   refreshed
 }
 
-fn Taxonomy.refreshed_entry(self, key: Key) -> Entry {
-  entry = @entry(key)
+fn Taxonomy.refreshed_entry(self, key: Key, entry: Entry) -> Entry {
   target = entry.synonym_of else return Entry {
     ..entry,
     filing: Filing { accepted: key, is_held: entry.is_disputed },
