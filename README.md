@@ -1,6 +1,6 @@
 # Herbarium imaging folder queue
 
-A TCP server that keeps a herbarium's specimen folders and its synonym table. Imaging stations wait for the next folder, and get them in order of accepted family, genus and epithet. A folder whose chain of synonyms passes through a disputed name is held back until the dispute is closed.
+A TCP server that keeps a herbarium's specimen folders and its synonym table. Imaging stations wait for the next folder, and get them in order of accepted family, genus and epithet. A folder whose chain of synonyms passes through a disputed name or genus is held back until the dispute is closed.
 
 ## Running it
 Build it with `stet build`, and give each curator and station a name and a token:
@@ -40,7 +40,7 @@ Make real tokens from 16 random bytes or more. Connections aren't encrypted, so 
     OK waiting=0 held=1 out=0 imaged=1 damaged=1
 
 ## The protocol
-A request is one line of UTF-8, of up to 1,024 bytes. The first is `CURATOR token` or `STATION token`, where the token is the rest of the line, and so can have up to 1,016 bytes. A *name* is a family, a genus and an epithet.
+A request is one line of UTF-8, of up to 1,024 bytes. The first is `CURATOR token` or `STATION token`, where the token is the rest of the line, and so can have up to 1,016 bytes. A *name* is a family, a genus and an epithet. A *genus* is the first two of those words.
 
 | Who | Request | What it does |
 |-|-|-|
@@ -52,12 +52,13 @@ A request is one line of UTF-8, of up to 1,024 bytes. The first is `CURATOR toke
 | Curator | `SYNONYM name = name` | Makes the first name a synonym of the second, in place of any link that it had |
 | Curator | `ACCEPT name` | Makes a name accepted again |
 | Curator | `DISPUTE name`, `SETTLE name` | Opens or closes a dispute about a known name. Any other name gets `ERR missing` |
-| Both | `CHAIN name` | Lists the names from this one to the accepted one, with `disputed` after each that is |
+| Curator | `DISPUTE genus`, `SETTLE genus` | Opens or closes a dispute about a whole genus, which covers names that are recorded later. It's separate from the names' own disputes |
+| Both | `CHAIN name` | Lists the names from this one to the accepted one, with `disputed` after each that is, and then `genus-disputed` if its genus is |
 | Both | `FOLDER id` | Gives `OK id status station label = accepted name`, with `-` for no station |
 | Both | `LIST status [id]` | Lists up to 100 such lines, by id, starting after `id` |
 | Both | `COUNT` | Counts the folders of each status: `waiting`, `held`, `out`, `imaged` and `damaged` |
 
-A name is *known* once `ADD`, `SYNONYM` or `NAME` has recorded it. To dispute one before its folders arrive, send `NAME` first, and check its spelling, since `NAME` records a mistyped name too.
+A name is *known* once `ADD`, `SYNONYM` or `NAME` has recorded it. To dispute one before its folders arrive, send `NAME` first, and check its spelling, since `NAME` records a mistyped name too. A genus is known once any of its names is, and a request about any other gets `ERR missing`.
 
 Accents count, and an `x` that's joined to its word is a letter. So if `Isoetes` and `Isoëtes` are both in use, or `xpiperita` and `×piperita`, they're two names. A dispute about one doesn't hold the other's folders until a curator makes the other a synonym of it.
 

@@ -6,11 +6,19 @@ part of taxonomy
 
 pub spec fn Taxonomy.knows(self, key: Key) -> Bool { @entries.row(key) is not none }
 
+pub spec fn Taxonomy.knows_genus(self, genus: Genus) -> Bool {
+  any key: Key { @knows(key) and genus_of(key) == genus }
+}
+
 pub spec fn Taxonomy.spelling_of(self, key: Key) -> Text? { @entries.row(key)?.spelling }
 
 pub spec fn Taxonomy.target_of(self, key: Key) -> Key? { @entries.row(key)?.synonym_of }
 
 pub spec fn Taxonomy.is_disputed(self, key: Key) -> Bool { @entries.row(key)?.is_disputed == true }
+
+pub spec fn Taxonomy.is_genus_disputed(self, genus: Genus) -> Bool {
+  @genera.row(genus)?.is_disputed == true
+}
 
 // Whether `chain` starts at `key`, follows each link in turn, and ends at an accepted name.
 pub spec fn Taxonomy.is_chain_of(self, key: Key, chain: [Key]) -> Bool {
@@ -21,7 +29,7 @@ pub spec fn Taxonomy.is_chain_of(self, key: Key, chain: [Key]) -> Bool {
 }
 
 pub spec fn Taxonomy.has_dispute(self, chain: [Key]) -> Bool {
-  any key in chain { @is_disputed(key) }
+  any key in chain { @is_disputed(key) or @is_genus_disputed(genus_of(key)) }
 }
 
 pub spec fn Taxonomy.has_same_names(self, before: Taxonomy) -> Bool {
@@ -33,7 +41,8 @@ pub spec fn Taxonomy.has_same_links(self, before: Taxonomy) -> Bool {
 }
 
 pub spec fn Taxonomy.has_same_disputes(self, before: Taxonomy) -> Bool {
-  every key: Key { @is_disputed(key) == before.is_disputed(key) }
+  (every key: Key { @is_disputed(key) == before.is_disputed(key) })
+    and (every genus: Genus { @is_genus_disputed(genus) == before.is_genus_disputed(genus) })
 }
 
 // Whether the names are those from `before`, and any of `typed` that are new, as first spelled.
@@ -60,9 +69,22 @@ pub spec fn Taxonomy.sets_link(self, before: Taxonomy, key: Key, target: Key?) -
 
 // The same for a dispute.
 pub spec fn Taxonomy.sets_dispute(self, before: Taxonomy, key: Key, is_open: Bool) -> Bool {
-  every name: Key {
+  (every name: Key {
     @is_disputed(name) == if name == key { is_open } else { before.is_disputed(name) }
-  }
+  }) and (every genus: Genus { @is_genus_disputed(genus) == before.is_genus_disputed(genus) })
+}
+
+// The same for a genus's dispute.
+pub spec fn Taxonomy.sets_genus_dispute(
+  self,
+  before: Taxonomy,
+  genus: Genus,
+  is_open: Bool,
+) -> Bool {
+  (every other: Genus {
+    @is_genus_disputed(other)
+      == if other == genus { is_open } else { before.is_genus_disputed(other) }
+  }) and (every key: Key { @is_disputed(key) == before.is_disputed(key) })
 }
 
 // ## Valid tables
@@ -74,15 +96,16 @@ spec fn Taxonomy.depth_of(self, key: Key) -> Int { @entries.row(key)?.depth else
 // Whether a name's filing and depth follow from those of the next name in its chain.
 spec fn Taxonomy.is_current(self, key: Key) -> Bool {
   entry = @entries.row(key) else return true
+  is_disputed = entry.is_disputed or @is_genus_disputed(genus_of(key))
   target = entry.synonym_of
     else return entry.depth == 0
       and entry.filing.accepted == key
-      and entry.filing.is_held == entry.is_disputed
+      and entry.filing.is_held == is_disputed
 
   next = @entries.row(target) else return false
   entry.depth == next.depth + 1
     and entry.filing.accepted == next.filing.accepted
-    and entry.filing.is_held == (entry.is_disputed or next.filing.is_held)
+    and entry.filing.is_held == (is_disputed or next.filing.is_held)
 }
 
 // Every link leads to a smaller depth, so a valid table has no loops.
@@ -107,7 +130,7 @@ pub spec fn Taxonomy.chain_of(self, key: Key) -> [Key] {
 pub spec fn Taxonomy.accepted_name(self, key: Key) -> Key { @chain_of(key).last() else key }
 
 // Following synonyms from any name ends at an accepted name. The name's filing has that one, and is
-// held exactly when the chain passes through a disputed name.
+// held exactly when the chain passes through a disputed name or genus.
 pub proof fn chain_ends_at_filing(taxonomy: Taxonomy, key: Key) {
   require taxonomy.is_valid() and taxonomy.knows(key)
   claim taxonomy.is_chain_of(key, taxonomy.chain_of(key))

@@ -1,10 +1,9 @@
 // Carries out the requests that only involve the State, and words the replies. Nothing here waits.
 import ./folders { Folder, Status }
-import ./names { Key }
+import ./names { genus_of, Key }
 import ./protocol { Edit, Query }
 import ./refusal { Refusal }
 import ./state { State }
-import ./taxonomy { Entry }
 
 const page_size = 100
 
@@ -17,6 +16,8 @@ pub fn apply(edit state: State, change: Edit) {
     :accept(name) => state.accept(name)
     :dispute(name) => state.dispute(name)
     :settle(name) => state.settle(name)
+    :dispute_genus(genus) => state.set_genus_disputed(genus, true)
+    :settle_genus(genus) => state.set_genus_disputed(genus, false)
   }
 }
 
@@ -24,7 +25,7 @@ pub fn answer(state: State, query: Query) -> Text {
   match query {
     :chain(key) => {
       if not state.taxonomy.has(key) { fail Refusal.missing }
-      listing(state.taxonomy.chain(key).map(link => chain_line(state.taxonomy.entry(link))))
+      listing(state.taxonomy.chain(key).map(link => chain_line(state, link)))
     }
     :folder(id) => "OK {folder_line(state, id, state.folders.folder(id))}"
     :list(status, after) => {
@@ -45,8 +46,12 @@ pub fn hand_out(edit state: State, station: Str) -> Text? {
   "OK {id} {names_of(state, folder)}"
 }
 
-fn chain_line(entry: Entry) -> Text {
-  if entry.is_disputed { "{entry.spelling} disputed" } else { entry.spelling }
+fn chain_line(state: State, key: Key) -> Text {
+  entry = state.taxonomy.entry(key)
+  var line = entry.spelling
+  if entry.is_disputed { line.add(" disputed") }
+  if state.taxonomy.genus_entry(genus_of(key)).is_disputed { line.add(" genus-disputed") }
+  line
 }
 
 fn folder_line(state: State, id: Str, folder: Folder) -> Text {

@@ -331,13 +331,14 @@ test "a folder that's removed as a station asks for it is either sent or gone, a
 }
 
 test "a dispute that's being saved already holds back its folders from a station that asks" {
+  subject = each("A a a", "A a")
   with_server(() => {
     for request in ["ADD F1 A a a", "ADD F2 B b b"] { expect send("ann", request) == "OK" }
     sign_in("s1")
 
     // Until the dispute is on disk, the State that a waiting station looks at still has F1 first.
     set_disk_fault(:slow(1s))
-    expect write_bytes("ann", "DISPUTE A a a\n", 100ms).bytes().is_empty()
+    expect write_bytes("ann", "DISPUTE {subject}\n", 100ms).bytes().is_empty()
     expect write_bytes("s1", "NEXT\n", 10s).bytes() == "OK F2 B b b = B b b\n"
     expect receive("ann") == "OK"
   })
@@ -375,14 +376,15 @@ test "a station waits for as long as it takes, or as long as it asks" {
 }
 
 test "a waiting station gets its own folder back when its dispute is closed" {
+  subject = each("A b c", "A b")
   with_server(() => {
     for station in ["s1", "s2"] { sign_in(station) }
     expect send("ann", "ADD F1 A b c") == "OK"
     expect send("s1", "NEXT") == "OK F1 A b c = A b c"
-    expect send("ann", "DISPUTE A b c") == "OK"
+    expect send("ann", "DISPUTE {subject}") == "OK"
     expect send("s2", "NEXT") == "" and send("s1", "NEXT") == ""
 
-    expect send("ann", "SETTLE A b c") == "OK"
+    expect send("ann", "SETTLE {subject}") == "OK"
     expect receive("s1") == "OK F1 A b c = A b c" and receive("s2") == ""
   })
 }
@@ -409,6 +411,38 @@ test "a station can only be connected once at a time" {
     for twin in ["x", "y"] { close(twin) }
     wait(10ms)
     sign_in("s1")
+  })
+}
+
+// ## Genera
+
+fn make_edits(requests: [Str]) {
+  for request in requests { expect send("ann", request) == "OK" }
+}
+
+test "a disputed genus holds back its folders, and a waiting station gets one when it's settled" {
+  with_server(() => {
+    sign_in("s1")
+    make_edits([
+      "ADD F1 Asteraceae Aster laevis",
+      "SYNONYM Asteraceae Aster laevis = Asteraceae Symphyotrichum laeve",
+      "ADD F2 Asteraceae Symphyotrichum laeve",
+      "DISPUTE Asteraceae Aster",
+      "ADD F3 Asteraceae Aster amellus",
+      "DISPUTE Asteraceae Aster amellus",
+    ])
+    expect send("ann", "CHAIN Asteraceae Aster amellus")
+      == "OK 1\nAsteraceae Aster amellus disputed genus-disputed"
+    expect send("s1", "NEXT 0")
+      == "OK F2 Asteraceae Symphyotrichum laeve = Asteraceae Symphyotrichum laeve"
+    expect send("s1", "IMAGED F2") == "OK"
+
+    send_ahead("s1", "NEXT 5")
+    make_edits(["SETTLE Asteraceae Aster laevis"])
+    expect receive("s1") == ""
+    make_edits(["SETTLE Asteraceae Aster"])
+    expect receive("s1") == "OK F1 Asteraceae Aster laevis = Asteraceae Symphyotrichum laeve"
+    expect send("ann", "COUNT") == "OK waiting=0 held=1 out=1 imaged=1 damaged=0"
   })
 }
 

@@ -11,9 +11,34 @@ pub Key is Ordered
 
 pub data Name { key: Key, spelling: Text }
 
-// Reads a family, a genus and an epithet. A hybrid sign may be joined to its word or stand before
-// it, and one that stands alone may be typed as the letter x.
+// The first two words of a key.
+pub data Genus { family: Text, name: Text }
+pub Genus is Ordered
+
+pub fn genus_of(key: Key) -> Genus { Genus { family: key.family, name: key.genus } }
+
+// Reads a family, a genus and an epithet.
 pub fn parse(words: [Str]) -> Name? {
+  parts = try join_signs(words)
+  [family, genus, epithet] = parts else return none
+  key = Key {
+    family: try word_key(family),
+    genus: try word_key(genus),
+    epithet: try word_key(epithet),
+  }
+
+  Name { key, spelling: parts.join(" ") }
+}
+
+pub fn parse_genus(words: [Str]) -> Genus? {
+  parts = try join_signs(words)
+  [family, name] = parts else return none
+  Genus { family: try word_key(family), name: try word_key(name) }
+}
+
+// A hybrid sign may be joined to its word or stand before it, and one that stands alone may be
+// typed as the letter x. Returns none if the last sign has no word.
+fn join_signs(words: [Str]) -> List<Text>? {
   var parts = List<Text>(), sign = ""
   for word in words {
     if word == hybrid_sign or word is "x" | "X" {
@@ -24,15 +49,7 @@ pub fn parse(words: [Str]) -> Name? {
     }
   }
 
-  if not sign.is_empty() { return none }
-  [family, genus, epithet] = parts else return none
-  key = Key {
-    family: try word_key(family),
-    genus: try word_key(genus),
-    epithet: try word_key(epithet),
-  }
-
-  Name { key, spelling: parts.join(" ") }
+  if sign.is_empty() { parts } else { none }
 }
 
 fn word_key(word: Str) -> Text? {

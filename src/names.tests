@@ -14,6 +14,16 @@ test "case and hybrid signs don't make a different name" {
   expect key(typed) == key("Lamiaceae Mentha piperita")
 }
 
+test "a genus is read as the first two words of a name are" {
+  typed = each("Lamiaceae Mentha", "LAMIACEAE ×mentha", "x Lamiaceae X Mentha")
+  expect parse_genus(typed.words().list()) == genus_of(key("Lamiaceae Mentha piperita"))
+}
+
+test "anything but two plain words isn't a genus" {
+  typed = each("", "Poaceae", "Poaceae x", "Poaceae Poa x", "Poaceae Poa annua", "Poaceae P=a")
+  expect parse_genus(typed.words().list()) is none
+}
+
 test "an x that begins a word is a letter" {
   expect key("Rosaceae Rosa xanthina").epithet == "xanthina"
 }

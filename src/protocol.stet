@@ -1,7 +1,7 @@
 // Parses a line into a request. README.md lists the commands.
 import ./access { Role }
 import ./folders { FolderId, Outcome, Status }
-import ./names { Key, Name }
+import ./names { Genus, Key, Name }
 import ./refusal { Refusal }
 
 pub type Request =
@@ -18,6 +18,8 @@ pub type Edit =
   | accept(Key)
   | dispute(Key)
   | settle(Key)
+  | dispute_genus(Genus)
+  | settle_genus(Genus)
 
 pub type Query = chain(Key) | folder(FolderId) | list(status: Status, after: Text) | counts
 
@@ -45,8 +47,14 @@ pub fn parse(line: [u8]) -> Request {
       :edit_herbarium(:synonym(parse_name(arguments[..at]), parse_name(arguments[at + 1..])))
     }
     "ACCEPT" => :edit_herbarium(:accept(parse_name(arguments).key))
-    "DISPUTE" => :edit_herbarium(:dispute(parse_name(arguments).key))
-    "SETTLE" => :edit_herbarium(:settle(parse_name(arguments).key))
+    "DISPUTE" => match names.parse_genus(arguments) {
+      some(genus) => :edit_herbarium(:dispute_genus(genus))
+      none => :edit_herbarium(:dispute(parse_name(arguments).key))
+    }
+    "SETTLE" => match names.parse_genus(arguments) {
+      some(genus) => :edit_herbarium(:settle_genus(genus))
+      none => :edit_herbarium(:settle(parse_name(arguments).key))
+    }
     "CHAIN" => :query(:chain(parse_name(arguments).key))
     "FOLDER" => :query(:folder(parse_only_id(arguments)))
     "LIST" => match arguments {

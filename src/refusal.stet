@@ -5,7 +5,7 @@ pub type Refusal =
   | exists    // A folder already has that id.
   | denied    // The client hasn't signed in, or the command isn't for its role.
   | busy      // The station is already connected, or the address has tried too many tokens.
-  | missing   // There's no such folder or name.
+  | missing   // There's no such folder, name or genus.
   | cycle     // The synonym would make a chain loop back on itself.
   | unsent    // The folder wasn't handed to this station.
   | reported  // The folder has already been reported with the other outcome.

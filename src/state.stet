@@ -3,7 +3,7 @@
 import server/saved_state
 import server/store
 import ./folders { Folder, Folders, Outcome }
-import ./names { Key, Name }
+import ./names { Genus, Key, Name }
 import ./refusal { Refusal }
 import ./taxonomy { Taxonomy }
 
@@ -161,6 +161,20 @@ pub fn State.settle(edit self, key: Key) {
   @refile(@taxonomy.set_disputed(key, false))
 }
 
+pub fn State.set_genus_disputed(edit self, genus: Genus, is_disputed: Bool) {
+  spec before = old self
+  claim if before.taxonomy.knows_genus(genus) { succeeds } else { fails :missing }
+  claim if succeeds {
+    @taxonomy.sets_genus_dispute(before.taxonomy, genus, is_disputed)
+  }
+
+  claim @taxonomy.has_same_names(before.taxonomy) and @taxonomy.has_same_links(before.taxonomy)
+  claim @folders.differs_only_in_filing(before.folders)
+
+  if not @taxonomy.has_genus(genus) { fail Refusal.missing }
+  @refile(@taxonomy.set_genus_disputed(genus, is_disputed))
+}
+
 fn State.refile(edit self, labels: [Key]) {
   claim @folders.differs_only_in_filing(old @folders)
   claim if old @is_filed_except(labels) { @is_filed_except([]) }
@@ -211,7 +225,7 @@ pub fn State.hand_out(edit self, station: Str) -> Text? {
       and @folders.row(id)?.stage == some(:out(station))
   }
 
-  // **Disputes.** No name in its chain is disputed.
+  // **Disputes.** No name in its chain is disputed, or in a disputed genus.
   claim if before.is_valid() and result is some(id) {
     before.folders.row(id) is some(folder) and not before.is_held_back(folder)
   }

@@ -116,3 +116,33 @@ test "a folder that's disputed while it's out stays with its station, but isn't 
   expect state.hand_out("s2") == "b"
   expect image_all(edit state) == ["a", "c"]
 }
+
+test "a genus's dispute holds back the folders whose chains pass through it, even later ones" {
+  var state = chain_of_three()
+  for line in [
+    "DISPUTE b ×B",
+    "ADD later B b later",
+    "ADD linked L l l",
+    "SYNONYM L l l = B b new",
+    "ADD other-family Y b b",
+    "ADD other-genus B bb b",
+  ] {
+    expect request(edit state, line) == "OK"
+  }
+
+  expect image_all(edit state) == ["other-genus", "c", "other-family", "z"]
+  expect request(edit state, "SETTLE B b") == "OK"
+  expect image_all(edit state) == ["later", "linked", "a", "b"]
+}
+
+test "a genus's dispute and a name's are settled separately" {
+  (first, second) = each(("B b", "B b b"), ("B b b", "B b"))
+  var state = chain_of_three()
+  for line in ["DISPUTE B b", "DISPUTE B b", "DISPUTE B b b", "SETTLE {first}", "SETTLE {first}"] {
+    expect request(edit state, line) == "OK"
+  }
+
+  expect image_all(edit state) == ["c", "z"]
+  expect request(edit state, "SETTLE {second}") == "OK"
+  expect image_all(edit state) == ["a", "b"]
+}

@@ -1,16 +1,16 @@
 // The synonym table. A name's chain is the name itself, what it's a synonym of, and so on up to an
 // accepted name. Each name records what its chain comes to, so that sorting never has to follow
 // one.
-part chains
+part chains, genera
 
 import server/store
-import ./names { Key, Name }
+import ./names { genus_of, Genus, Key, Name }
 import ./refusal { Refusal }
 
 // What a name's chain means for the folders that carry that name.
 pub data Filing {
   accepted: Key,
-  is_held: Bool,  // Whether any name in the chain is disputed, including the first and the last.
+  is_held: Bool,  // Whether a name in the chain, even the first or last, or its genus is disputed.
 }
 
 pub data Entry {
@@ -21,16 +21,25 @@ pub data Entry {
   depth: Size = 0,  // How many links it is from its accepted name.
 }
 
-data EntryIndexes { synonym_of: store.Index<Key>, accepted: store.Index<Key> }
+data EntryIndexes {
+  synonym_of: store.Index<Key>,
+  accepted: store.Index<Key>,
+  genus: store.Index<Genus>,
+}
 
 EntryIndexes is store.Indexes<Key, Entry> {
-  fn add_keys(edit self, _key: Key, entry: Entry) {
+  fn add_keys(edit self, key: Key, entry: Entry) {
     if entry.synonym_of is some(target) { @synonym_of.add(target) }
     @accepted.add(entry.filing.accepted)
+    @genus.add(genus_of(key))
   }
 }
 
-pub type Taxonomy { entries: store.Table<Key, Entry, store.InMemory, EntryIndexes> = store.Table() }
+pub type Taxonomy {
+  entries: store.Table<Key, Entry, store.InMemory, EntryIndexes> = store.Table(),
+  genera: store.Table<Genus, GenusEntry> = store.Table(),
+}
+
 pub Taxonomy is store.Tables
 
 pub fn Taxonomy.new() -> Taxonomy { Taxonomy {} }
@@ -83,7 +92,8 @@ pub fn Taxonomy.record(edit self, name: Name) {
 
   if @has(name.key) { return }
   filing = Filing { accepted: name.key, is_held: false }
-  @entries.insert(name.key, Entry { spelling: name.spelling, filing })
+  entry = Entry { spelling: name.spelling, filing }
+  @entries.insert(name.key, @refreshed_entry(name.key, entry))
 }
 
 // Records a name if it's new, and shows it from now on as it's spelled here. Links and folders
@@ -157,13 +167,11 @@ fn Taxonomy.refresh_from(edit self, starts: [Key]) -> List<Key> {
 }
 
 fn Taxonomy.refreshed_entry(self, key: Key, entry: Entry) -> Entry {
-  target = entry.synonym_of else return Entry {
-    ..entry,
-    filing: Filing { accepted: key, is_held: entry.is_disputed },
-    depth: 0,
-  }
+  is_disputed = entry.is_disputed or @genus_entry(genus_of(key)).is_disputed
+  target = entry.synonym_of
+    else return Entry { ..entry, filing: Filing { accepted: key, is_held: is_disputed }, depth: 0 }
 
   next = @entry(target)
-  filing = Filing { ..next.filing, is_held: entry.is_disputed or next.filing.is_held }
+  filing = Filing { ..next.filing, is_held: is_disputed or next.filing.is_held }
   Entry { ..entry, filing, depth: next.depth + 1 }
 }
