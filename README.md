@@ -50,7 +50,8 @@ A request is one line of UTF-8, of up to 1,024 bytes. The first is `CURATOR toke
 | Curator | `REMOVE id` | Removes a folder that hasn't been handed out |
 | Curator | `NAME name` | Records a name that's new. One that's known is shown from now on as it's spelled here, which can only change such things as its case and hybrid signs |
 | Curator | `SYNONYM name = name` | Makes the first name a synonym of the second, in place of any link that it had |
-| Curator | `ACCEPT name` | Makes a name accepted again |
+| Curator | `ACCEPT name` | Makes a name accepted again. A name in a moved genus gets `ERR moved` |
+| Curator | `MOVE genus = family` | Makes each name in the genus a synonym of the same genus and epithet in that family, in place of any move that it had. That covers names that are recorded later, but a link from `SYNONYM` wins over it |
 | Curator | `DISPUTE name`, `SETTLE name` | Opens or closes a dispute about a known name. Any other name gets `ERR missing` |
 | Curator | `DISPUTE genus`, `SETTLE genus` | Opens or closes a dispute about a whole genus, which covers names that are recorded later. It's separate from the names' own disputes |
 | Both | `CHAIN name` | Lists the names from this one to the accepted one, with `disputed` after each that is, and then `genus-disputed` if its genus is |
@@ -58,7 +59,7 @@ A request is one line of UTF-8, of up to 1,024 bytes. The first is `CURATOR toke
 | Both | `LIST status [id]` | Lists up to 100 such lines, by id, starting after `id` |
 | Both | `COUNT` | Counts the folders of each status: `waiting`, `held`, `out`, `imaged` and `damaged` |
 
-A name is *known* once `ADD`, `SYNONYM` or `NAME` has recorded it. To dispute one before its folders arrive, send `NAME` first, and check its spelling, since `NAME` records a mistyped name too. A genus is known once any of its names is, and a request about any other gets `ERR missing`.
+A name is *known* once `ADD`, `SYNONYM` or `NAME` has recorded it, or a move has led a chain to it. To dispute one before its folders arrive, send `NAME` first, and check its spelling, since `NAME` records a mistyped name too. A genus is known once any of its names is, and a request about any other gets `ERR missing`.
 
 Accents count, and an `x` that's joined to its word is a letter. So if `Isoetes` and `Isoëtes` are both in use, or `xpiperita` and `×piperita`, they're two names. A dispute about one doesn't hold the other's folders until a curator makes the other a synonym of it.
 

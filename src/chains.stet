@@ -2,7 +2,7 @@
 part of taxonomy
 
 // ## The spec's terms
-// These read only what curators have recorded, which is the names, the links and the disputes.
+// These read only what curators have recorded, which is the names, links, moves and disputes.
 
 pub spec fn Taxonomy.knows(self, key: Key) -> Bool { @entries.row(key) is not none }
 
@@ -12,7 +12,16 @@ pub spec fn Taxonomy.knows_genus(self, genus: Genus) -> Bool {
 
 pub spec fn Taxonomy.spelling_of(self, key: Key) -> Text? { @entries.row(key)?.spelling }
 
-pub spec fn Taxonomy.target_of(self, key: Key) -> Key? { @entries.row(key)?.synonym_of }
+pub spec fn Taxonomy.link_of(self, key: Key) -> Key? { @entries.row(key)?.synonym_of }
+
+pub spec fn Taxonomy.move_of(self, genus: Genus) -> Family? { @genera.row(genus)?.moved_to }
+
+// What a name is a synonym of, whether or not it's known yet. Its own link wins over a move.
+pub spec fn Taxonomy.target_of(self, key: Key) -> Key? {
+  if @link_of(key) is some(target) { return target }
+  family = @move_of(genus_of(key)) else return none
+  Key { family: family.key, genus: key.genus, epithet: key.epithet }
+}
 
 pub spec fn Taxonomy.is_disputed(self, key: Key) -> Bool { @entries.row(key)?.is_disputed == true }
 
@@ -20,7 +29,7 @@ pub spec fn Taxonomy.is_genus_disputed(self, genus: Genus) -> Bool {
   @genera.row(genus)?.is_disputed == true
 }
 
-// Whether `chain` starts at `key`, follows each link in turn, and ends at an accepted name.
+// Whether `chain` starts at `key`, follows each link or move, and ends at an accepted name.
 pub spec fn Taxonomy.is_chain_of(self, key: Key, chain: [Key]) -> Bool {
   chain.size > 0
     and chain[0] == key
@@ -37,7 +46,8 @@ pub spec fn Taxonomy.has_same_names(self, before: Taxonomy) -> Bool {
 }
 
 pub spec fn Taxonomy.has_same_links(self, before: Taxonomy) -> Bool {
-  every key: Key { @target_of(key) == before.target_of(key) }
+  (every key: Key { @link_of(key) == before.link_of(key) })
+    and (every genus: Genus { @move_of(genus) == before.move_of(genus) })
 }
 
 pub spec fn Taxonomy.has_same_disputes(self, before: Taxonomy) -> Bool {
@@ -60,11 +70,18 @@ pub spec fn Taxonomy.sets_spelling(self, before: Taxonomy, typed: Name) -> Bool 
   }
 }
 
-// Whether `key` now links to `target`, and every other link is as it was `before`.
+// Whether `key` now links to `target`, and every other link and move is as it was `before`.
 pub spec fn Taxonomy.sets_link(self, before: Taxonomy, key: Key, target: Key?) -> Bool {
-  every name: Key {
-    @target_of(name) == if name == key { target } else { before.target_of(name) }
-  }
+  (every name: Key {
+    @link_of(name) == if name == key { target } else { before.link_of(name) }
+  }) and (every genus: Genus { @move_of(genus) == before.move_of(genus) })
+}
+
+// The same for a move.
+pub spec fn Taxonomy.sets_move(self, before: Taxonomy, genus: Genus, family: Family?) -> Bool {
+  (every other: Genus {
+    @move_of(other) == if other == genus { family } else { before.move_of(other) }
+  }) and (every key: Key { @link_of(key) == before.link_of(key) })
 }
 
 // The same for a dispute.
@@ -97,7 +114,7 @@ spec fn Taxonomy.depth_of(self, key: Key) -> Int { @entries.row(key)?.depth else
 spec fn Taxonomy.is_current(self, key: Key) -> Bool {
   entry = @entries.row(key) else return true
   is_disputed = entry.is_disputed or @is_genus_disputed(genus_of(key))
-  target = entry.synonym_of
+  target = @target_of(key)
     else return entry.depth == 0
       and entry.filing.accepted == key
       and entry.filing.is_held == is_disputed
@@ -113,9 +130,11 @@ pub spec fn Taxonomy.is_valid(self) -> Bool {
   every key: Key { @is_current(key) }
 }
 
-// Whether `changed` has every name whose filing isn't what it was `before`.
+// Whether `changed` has every name that was known `before`, and now has another filing.
 pub spec fn Taxonomy.lists_changes(self, before: Taxonomy, changed: [Key]) -> Bool {
-  every key: Key { changed.has(key) or @filing_of(key) == before.filing_of(key) }
+  every key: Key {
+    if before.knows(key) { changed.has(key) or @filing_of(key) == before.filing_of(key) }
+  }
 }
 
 // ## Chains

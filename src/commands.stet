@@ -18,6 +18,7 @@ pub fn apply(edit state: State, change: Edit) {
     :settle(name) => state.settle(name)
     :dispute_genus(genus) => state.set_genus_disputed(genus, true)
     :settle_genus(genus) => state.set_genus_disputed(genus, false)
+    :move(genus, family) => state.move_genus(genus, family)
   }
 }
 

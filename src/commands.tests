@@ -111,6 +111,57 @@ test "NAME records a new name as accepted, can be repeated, and can take a hybri
   }
 }
 
+test "a name that a move records is spelled from the move, and from the old name at that time" {
+  var state = state_after([
+    "NAME sapindaceae acer negundo",
+    "NAME ACERACEAE ACER NEGUNDO",
+    "NAME ACERACEAE ACER FREEMANII",
+    "NAME Aceraceae Acer x freemanii",
+    "MOVE aceraceae acer = x Sapindaceae",
+    "NAME Aceraceae Acer freemanii",
+  ])
+  expect request(edit state, "CHAIN Aceraceae Acer freemanii")
+    == "OK 2\nAceraceae Acer freemanii\n×Sapindaceae Acer ×freemanii"
+  expect request(edit state, "CHAIN Aceraceae Acer negundo")
+    == "OK 2\nACERACEAE ACER NEGUNDO\nsapindaceae acer negundo"
+}
+
+test "a synonym in a moved genus records its target's chain, and nothing for its own name" {
+  var state = state_after(["NAME A g a", "MOVE A g = B", "SYNONYM A g new = A g target"])
+  expect request(edit state, "CHAIN A g new") == "OK 3\nA g new\nA g target\nB g target"
+  for line in ["CHAIN B g new", "ACCEPT A g unknown", "DISPUTE A g unknown"] {
+    expect request(edit state, line) == "ERR missing"
+  }
+
+  for name in ["A g new", "A g target"] {
+    expect request(edit state, "ACCEPT {name}") == "ERR moved"
+  }
+}
+
+test "moves can't lead back to a family, even if no name's chain would follow them" {
+  var state = state_after([
+    "SYNONYM A g a = Z z z",
+    "SYNONYM B g a = Z z z",
+    "SYNONYM C g a = Z z z",
+    "MOVE A g = B",
+    "MOVE B g = C",
+  ])
+  for family in ["A", "b", "×C"] {
+    expect request(edit state, "MOVE C g = {family}") == "ERR cycle"
+  }
+}
+
+test "a move is refused if its names would loop through each other's links" {
+  var state = state_after(["SYNONYM B g a = A g b", "SYNONYM B g b = A g a"])
+  expect request(edit state, "MOVE A g = B") == "ERR cycle"
+}
+
+test "a second move is judged without the first, whose links would make a loop with its own" {
+  var state =
+    state_after(["SYNONYM B g b = A g a", "SYNONYM C g a = A g b", "MOVE A g = B", "MOVE A g = C"])
+  expect request(edit state, "CHAIN B g b") == "OK 5\nB g b\nA g a\nC g a\nA g b\nC g b"
+}
+
 // Has a folder of each status, whose id is that status.
 fn one_of_each() -> State {
   var state = state_after([

@@ -446,6 +446,33 @@ test "a disputed genus holds back its folders, and a waiting station gets one wh
   })
 }
 
+test "a moved genus's folders go out under its new family, whenever they were added" {
+  stop = each(Stop.all)
+  with_server(() => {
+    for station in ["s1", "s2"] { sign_in(station) }
+    make_edits([
+      "ADD F1 Aceraceae Acer rubrum",
+      "ADD F2 Betulaceae Betula nana",
+      "ADD F3 Sapindaceae Acer negundo",
+      "MOVE aceraceae ACER = Sapindaceae",
+      "ADD F4 Aceraceae Acer x freemanii",
+    ])
+    restart(stop)
+    make_edits(["ADD F5 Aceraceae Acer campestre"])
+
+    for (id, names) in [
+      ("F2", "Betulaceae Betula nana = Betulaceae Betula nana"),
+      ("F5", "Aceraceae Acer campestre = Sapindaceae Acer campestre"),
+      ("F4", "Aceraceae Acer ×freemanii = Sapindaceae Acer ×freemanii"),
+      ("F3", "Sapindaceae Acer negundo = Sapindaceae Acer negundo"),
+      ("F1", "Aceraceae Acer rubrum = Sapindaceae Acer rubrum"),
+    ] {
+      expect send("s1", "NEXT") == "OK {id} {names}"
+      expect send("s1", "IMAGED {id}") == "OK"
+    }
+  })
+}
+
 // ## Old data
 
 // The last version in which DISPUTE recorded names saved this, after `DISPUTE Rosaceae Rosa alba`

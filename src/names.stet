@@ -17,6 +17,15 @@ pub Genus is Ordered
 
 pub fn genus_of(key: Key) -> Genus { Genus { family: key.family, name: key.genus } }
 
+// The first word of a name.
+pub data Family { key: Text, spelling: Text }
+
+// Returns the same genus and epithet, spelled as they are here, in another family.
+pub fn in_family(name: Name, family: Family) -> Name {
+  other_words = name.spelling[name.spelling.find_or_end(' ')..]
+  Name { key: Key { ..name.key, family: family.key }, spelling: family.spelling + other_words }
+}
+
 // Reads a family, a genus and an epithet.
 pub fn parse(words: [Str]) -> Name? {
   parts = try join_signs(words)
@@ -34,6 +43,12 @@ pub fn parse_genus(words: [Str]) -> Genus? {
   parts = try join_signs(words)
   [family, name] = parts else return none
   Genus { family: try word_key(family), name: try word_key(name) }
+}
+
+pub fn parse_family(words: [Str]) -> Family? {
+  parts = try join_signs(words)
+  [spelling] = parts else return none
+  Family { key: try word_key(spelling), spelling }
 }
 
 // A hybrid sign may be joined to its word or stand before it, and one that stands alone may be

@@ -1,7 +1,7 @@
 // Parses a line into a request. README.md lists the commands.
 import ./access { Role }
 import ./folders { FolderId, Outcome, Status }
-import ./names { Genus, Key, Name }
+import ./names { Family, Genus, Key, Name }
 import ./refusal { Refusal }
 
 pub type Request =
@@ -20,6 +20,7 @@ pub type Edit =
   | settle(Key)
   | dispute_genus(Genus)
   | settle_genus(Genus)
+  | move(genus: Genus, family: Family)
 
 pub type Query = chain(Key) | folder(FolderId) | list(status: Status, after: Text) | counts
 
@@ -55,6 +56,11 @@ pub fn parse(line: [u8]) -> Request {
       some(genus) => :edit_herbarium(:settle_genus(genus))
       none => :edit_herbarium(:settle(parse_name(arguments).key))
     }
+    "MOVE" => {
+      at = arguments.find("=") else fail Refusal.bad
+      family = names.parse_family(arguments[at + 1..]) else fail Refusal.bad
+      :edit_herbarium(:move(parse_genus(arguments[..at]), family))
+    }
     "CHAIN" => :query(:chain(parse_name(arguments).key))
     "FOLDER" => :query(:folder(parse_only_id(arguments)))
     "LIST" => match arguments {
@@ -88,3 +94,5 @@ fn parse_only_id(words: [Str]) -> FolderId {
 }
 
 fn parse_name(words: [Str]) -> Name { names.parse(words) else fail Refusal.bad }
+
+fn parse_genus(words: [Str]) -> Genus { names.parse_genus(words) else fail Refusal.bad }

@@ -6,7 +6,8 @@ pub type Refusal =
   | denied    // The client hasn't signed in, or the command isn't for its role.
   | busy      // The station is already connected, or the address has tried too many tokens.
   | missing   // There's no such folder, name or genus.
-  | cycle     // The synonym would make a chain loop back on itself.
+  | cycle     // The synonym or the move would make a chain, or the moves, loop.
+  | moved     // The name can't be accepted, because its genus is moved.
   | unsent    // The folder wasn't handed to this station.
   | reported  // The folder has already been reported with the other outcome.
   | taken     // The folder can't be removed, because it has been handed out.

@@ -3,7 +3,7 @@
 import server/saved_state
 import server/store
 import ./folders { Folder, Folders, Outcome }
-import ./names { Genus, Key, Name }
+import ./names { Family, Genus, Key, Name }
 import ./refusal { Refusal }
 import ./taxonomy { Taxonomy }
 
@@ -98,7 +98,9 @@ pub fn State.spell(edit self, name: Name) {
     }
   }
 
+  is_new = not @taxonomy.has(name.key)
   @taxonomy.spell(name)
+  if is_new { @check_quotas(name.key) }
 }
 
 pub fn State.make_synonym(edit self, name: Name, target: Name) {
@@ -116,13 +118,12 @@ pub fn State.make_synonym(edit self, name: Name, target: Name) {
   claim @taxonomy.has_same_disputes(before.taxonomy)
   claim @folders.differs_only_in_filing(before.folders)
 
-  @taxonomy.record(name)
   @taxonomy.record(target)
   proof if before.is_valid() {
     taxonomy.same_links_same_chain(before.taxonomy, @taxonomy, target.key)
   }
 
-  @refile(@taxonomy.link(name.key, target.key))
+  @refile(@taxonomy.link(name, target.key))
   @check_quotas(name.key)
 }
 
@@ -134,7 +135,7 @@ pub fn State.accept(edit self, key: Key) {
   claim @folders.differs_only_in_filing(before.folders)
 
   if not @taxonomy.has(key) { fail Refusal.missing }
-  @refile(@taxonomy.link(key, none))
+  @refile(@taxonomy.accept(key))
 }
 
 // An unknown name may be a typing mistake. A dispute about it would hold nothing back, and a folder
@@ -173,6 +174,18 @@ pub fn State.set_genus_disputed(edit self, genus: Genus, is_disputed: Bool) {
 
   if not @taxonomy.has_genus(genus) { fail Refusal.missing }
   @refile(@taxonomy.set_genus_disputed(genus, is_disputed))
+}
+
+pub fn State.move_genus(edit self, genus: Genus, family: Family) {
+  spec before = old self
+  claim (fails :missing) == not before.taxonomy.knows_genus(genus)
+  claim if succeeds { @taxonomy.sets_move(before.taxonomy, genus, family) }
+  claim @taxonomy.has_same_disputes(before.taxonomy)
+  claim @folders.differs_only_in_filing(before.folders)
+
+  if not @taxonomy.has_genus(genus) { fail Refusal.missing }
+  @refile(@taxonomy.move_genus(genus, family))
+  for key in @taxonomy.names_in(genus) { @check_quotas(key) }
 }
 
 fn State.refile(edit self, labels: [Key]) {

@@ -4,7 +4,7 @@
 part chains, genera
 
 import server/store
-import ./names { genus_of, Genus, Key, Name }
+import ./names { genus_of, in_family, Family, Genus, Key, Name }
 import ./refusal { Refusal }
 
 // What a name's chain means for the folders that carry that name.
@@ -15,10 +15,14 @@ pub data Filing {
 
 pub data Entry {
   spelling: Text,
-  synonym_of: Key? = none,
+  synonym_of: Key? = none,  // Its own link, which wins over its genus's move.
   is_disputed: Bool = false,
   filing: Filing,
   depth: Size = 0,  // How many links it is from its accepted name.
+}
+
+fn new_entry(name: Name) -> Entry {
+  Entry { spelling: name.spelling, filing: Filing { accepted: name.key, is_held: false } }
 }
 
 data EntryIndexes {
@@ -37,7 +41,7 @@ EntryIndexes is store.Indexes<Key, Entry> {
 
 pub type Taxonomy {
   entries: store.Table<Key, Entry, store.InMemory, EntryIndexes> = store.Table(),
-  genera: store.Table<Genus, GenusEntry> = store.Table(),
+  genera: store.Table<Genus, GenusEntry, store.InMemory, GenusIndexes> = store.Table(),
 }
 
 pub Taxonomy is store.Tables
@@ -64,12 +68,24 @@ pub fn Taxonomy.count_under(self, accepted: Key) -> Int {
   @entries.count_by(it => it.accepted, accepted)
 }
 
+// Returns the next name in a known name's chain, or none if it's accepted.
+fn Taxonomy.target(self, key: Key) -> Key? { @entry(key).synonym_of else @moved_key(key) }
+
+// The known names whose target is this one.
+fn Taxonomy.synonyms_of(self, key: Key) -> List<Key> {
+  claim every other: Key {
+    if @knows(other) and @target_of(other) == key { result.has(other) }
+  }
+
+  @entries.all_with_key(it => it.synonym_of, key).keys() + @moved_synonyms_of(key)
+}
+
 pub fn Taxonomy.chain(self, key: Key) -> List<Key> {
   claim @is_chain_of(key, result)
   claim if @is_valid() { result == @chain_of(key) }
 
   var chain: List<Key> = [key], last = copy key
-  while @entry(last).synonym_of is some(target) {
+  while @target(last) is some(target) {
     invariant chain.size > 0 and chain[0] == key and chain[chain.size - 1] == last
     invariant if @is_valid() { chain[..chain.size - 1] + @chain_of(last) == @chain_of(key) }
 
@@ -80,7 +96,8 @@ pub fn Taxonomy.chain(self, key: Key) -> List<Key> {
   chain
 }
 
-// A new name starts out accepted. One that's already known keeps its spelling.
+// Records a name that's new, and the rest of its chain if its genus is moved. A name that's already
+// known keeps its spelling.
 pub fn Taxonomy.record(edit self, name: Name) {
   claim @knows(name.key) and @has_same_links(old self) and @has_same_disputes(old self)
   claim @adds_names(old self, [name])
@@ -90,10 +107,16 @@ pub fn Taxonomy.record(edit self, name: Name) {
 
   claim if old @is_valid() { @is_valid() }
 
-  if @has(name.key) { return }
-  filing = Filing { accepted: name.key, is_held: false }
-  entry = Entry { spelling: name.spelling, filing }
-  @entries.insert(name.key, @refreshed_entry(name.key, entry))
+  var unknown = List<Name>(), next: Name? = name
+  while next is some(found) and not @has(found.key) {
+    unknown.push(found)
+    next = @moved_name(found)
+  }
+
+  // A name's filing follows from its target's, so the end of the chain goes in first.
+  for found in reverse unknown {
+    @entries.insert(found.key, @refreshed_entry(found.key, new_entry(found)))
+  }
 }
 
 // Records a name if it's new, and shows it from now on as it's spelled here. Links and folders
@@ -107,21 +130,37 @@ pub fn Taxonomy.spell(edit self, name: Name) {
   @entries.put(name.key, Entry { ..@entry(name.key), spelling: name.spelling })
 }
 
-// Makes a name a synonym of `target`, or with none, an accepted name. Returns the names whose
-// filing may have changed.
-pub fn Taxonomy.link(edit self, key: Key, target: Key?) -> List<Key> {
+// Makes a name a synonym of a known one. Returns the names whose filing may have changed.
+pub fn Taxonomy.link(edit self, name: Name, target: Key) -> List<Key> {
   // **Loops.** A link is refused exactly when it would make one.
-  claim if old @is_valid() {
-    fails == (target is some(next) and (old self).chain_of(next).has(key))
-  }
+  claim if old @is_valid() { fails == (old self).chain_of(target).has(name.key) }
 
-  claim if succeeds { @sets_link(old self, key, target) } else { fails :cycle }
-  claim @has_same_names(old self) and @has_same_disputes(old self)
+  claim if succeeds { @sets_link(old self, name.key, target) } else { fails :cycle }
+  claim if succeeds { @adds_names(old self, [name]) }
+  claim @has_same_disputes(old self)
   claim if old @is_valid() { @is_valid() }
   claim if succeeds { @lists_changes(old self, result) }
 
-  if target is some(next) and @chain(next).has(key) { fail Refusal.cycle }
-  @entries.put(key, Entry { ..@entry(key), synonym_of: target })
+  if @chain(target).has(name.key) { fail Refusal.cycle }
+
+  // A new name doesn't go through `record`, since its chain won't follow its genus's move.
+  entry = @entries.get(name.key) else new_entry(name)
+  @entries.put(name.key, Entry { ..entry, synonym_of: target })
+  @refresh_from([name.key])
+}
+
+// Makes a name accepted. Returns the names whose filing may have changed.
+pub fn Taxonomy.accept(edit self, key: Key) -> List<Key> {
+  claim if (old self).move_of(genus_of(key)) is none { succeeds } else { fails :moved }
+  claim if succeeds {
+    @sets_link(old self, key, none) and @lists_changes(old self, result)
+  }
+
+  claim @has_same_names(old self) and @has_same_disputes(old self)
+  claim if old @is_valid() { @is_valid() }
+
+  if @moved_key(key) is not none { fail Refusal.moved }
+  @entries.put(key, Entry { ..@entry(key), synonym_of: none })
   @refresh_from([key])
 }
 
@@ -159,7 +198,7 @@ fn Taxonomy.refresh_from(edit self, starts: [Key]) -> List<Key> {
     now = @refreshed_entry(key, was)
     if now == was { continue }
     @entries.put(key, now)
-    stale.append(@entries.all_with_key(it => it.synonym_of, key).keys())
+    stale.append(@synonyms_of(key))
     refreshed.push(key)
   }
 
@@ -168,7 +207,7 @@ fn Taxonomy.refresh_from(edit self, starts: [Key]) -> List<Key> {
 
 fn Taxonomy.refreshed_entry(self, key: Key, entry: Entry) -> Entry {
   is_disputed = entry.is_disputed or @genus_entry(genus_of(key)).is_disputed
-  target = entry.synonym_of
+  target = (entry.synonym_of else @moved_key(key))
     else return Entry { ..entry, filing: Filing { accepted: key, is_held: is_disputed }, depth: 0 }
 
   next = @entry(target)
