@@ -19,6 +19,7 @@ pub fn apply(edit state: State, change: Edit) {
     :dispute_genus(genus) => state.set_genus_disputed(genus, true)
     :settle_genus(genus) => state.set_genus_disputed(genus, false)
     :move(genus, family) => state.move_genus(genus, family)
+    :unmove(genus) => state.unmove(genus)
   }
 }
 
@@ -27,6 +28,12 @@ pub fn answer(state: State, query: Query) -> Text {
     :chain(key) => {
       if not state.taxonomy.has(key) { fail Refusal.missing }
       listing(state.taxonomy.chain(key).map(link => chain_line(state, link)))
+    }
+    :genus(genus) => {
+      if not state.taxonomy.has_genus(genus) { fail Refusal.missing }
+      entry = state.taxonomy.genus_entry(genus)
+      disputed = if entry.is_disputed { "yes" } else { "no" }
+      "OK moved={entry.moved_to?.spelling else "-"} disputed={disputed}"
     }
     :folder(id) => "OK {folder_line(state, id, state.folders.folder(id))}"
     :list(status, after) => {

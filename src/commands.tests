@@ -162,6 +162,69 @@ test "a second move is judged without the first, whose links would make a loop w
   expect request(edit state, "CHAIN B g b") == "OK 5\nB g b\nA g a\nC g a\nA g b\nC g b"
 }
 
+test "a name's own link wins over a move, and what the move recorded is still known after it" {
+  var state = state_after([
+    "ADD F1 Aceraceae Acer dasycarpum",
+    "SYNONYM Aceraceae Acer dasycarpum = Aceraceae Acer saccharinum",
+    "MOVE Aceraceae Acer = Sapindaceae",
+  ])
+  expect request(edit state, "CHAIN Aceraceae Acer dasycarpum")
+    == "OK 3\nAceraceae Acer dasycarpum\nAceraceae Acer saccharinum\nSapindaceae Acer saccharinum"
+  expect request(edit state, "CHAIN Sapindaceae Acer dasycarpum") == "ERR missing"
+  expect request(edit state, "ACCEPT Aceraceae Acer dasycarpum") == "ERR moved"
+
+  for _ in 0..2 { expect request(edit state, "UNMOVE Aceraceae Acer") == "OK" }
+  expect request(edit state, "FOLDER F1")
+    == "OK F1 waiting - Aceraceae Acer dasycarpum = Aceraceae Acer saccharinum"
+  expect request(edit state, "CHAIN Sapindaceae Acer saccharinum")
+    == "OK 1\nSapindaceae Acer saccharinum"
+}
+
+test "a move and a synonym can't make a loop together, whichever comes first" {
+  move = "MOVE Aceraceae Acer = Sapindaceae"
+  link_back = "SYNONYM Sapindaceae Acer negundo = Aceraceae Acer negundo"
+  var state = state_after(["NAME Aceraceae Acer rubrum"])
+  for (line, reply) in [
+    ("MOVE Aceraceae Acer = aceraceae", "ERR cycle"),
+    (move, "OK"),
+    ("MOVE Sapindaceae Acer = Aceraceae", "ERR cycle"),
+    (link_back, "ERR cycle"),
+    ("CHAIN Aceraceae Acer negundo", "ERR missing"),
+    ("UNMOVE Aceraceae Acer", "OK"),
+    (link_back, "OK"),
+    (move, "ERR cycle"),
+    ("GENUS Aceraceae Acer", "OK moved=- disputed=no"),
+  ] {
+    expect request(edit state, line) == reply
+  }
+}
+
+test "a chain follows one move after another, and a second move replaces the first" {
+  var state = state_after([
+    "ADD F1 Liliaceae Allium ursinum",
+    "MOVE Liliaceae Allium = ALLIACEAE",
+    "MOVE Alliaceae Allium = Amaryllidaceae",
+    "NAME Liliaceae Allium cepa",
+  ])
+  expect request(edit state, "CHAIN Liliaceae Allium cepa")
+    == "OK 3\nLiliaceae Allium cepa\nALLIACEAE Allium cepa\nAmaryllidaceae Allium cepa"
+
+  expect request(edit state, "MOVE Liliaceae Allium = AMARYLLIDACEAE") == "OK"
+  expect request(edit state, "CHAIN Liliaceae Allium cepa")
+    == "OK 2\nLiliaceae Allium cepa\nAmaryllidaceae Allium cepa"
+  expect request(edit state, "GENUS liliaceae allium") == "OK moved=AMARYLLIDACEAE disputed=no"
+}
+
+test "a move neither closes a genus's dispute nor copies it, and nor does ending the move" {
+  var state = state_after(["ADD old A g a", "ADD new B g a", "DISPUTE A g"])
+  for (line, moved) in [("MOVE A g = B", "B"), ("UNMOVE A g", "-")] {
+    expect request(edit state, line) == "OK"
+    expect request(edit state, "GENUS A g") == "OK moved={moved} disputed=yes"
+    expect request(edit state, "GENUS B g") == "OK moved=- disputed=no"
+    expect request(edit state, "LIST waiting") == "OK 1\nnew waiting - B g a = B g a"
+  }
+}
+
 // Has a folder of each status, whose id is that status.
 fn one_of_each() -> State {
   var state = state_after([

@@ -95,6 +95,17 @@ pub fn Taxonomy.move_genus(edit self, genus: Genus, family: Family) -> List<Key>
   @refresh_from(@chains_from(@names_in(genus)))
 }
 
+// Ends a genus's move, if it has one. Returns the names whose filing may have changed.
+pub fn Taxonomy.unmove(edit self, genus: Genus) -> List<Key> {
+  claim @sets_move(old self, genus, none)
+  claim @has_same_names(old self) and @has_same_disputes(old self)
+  claim if old @is_valid() { @is_valid() }
+  claim @lists_changes(old self, result)
+
+  @genera.put(genus, GenusEntry { ..@genus_entry(genus), moved_to: none })
+  @refresh_from(@deepest_first(genus))
+}
+
 // Returns the names in the chains of `starts`, each before its target, and fails if a chain loops.
 // It follows each link once, however many of the chains share it.
 fn Taxonomy.chains_from(self, starts: [Key]) -> List<Key> {

@@ -24,6 +24,7 @@ claim never uses State.dispute except [commands.apply]
 claim never uses State.settle except [commands.apply]
 claim never uses State.set_genus_disputed except [commands.apply]
 claim never uses State.move_genus except [commands.apply]
+claim never uses State.unmove except [commands.apply]
 
 data Options is cli.Cli {
   listen: net.Address,  // where stations and curators connect

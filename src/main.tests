@@ -473,6 +473,71 @@ test "a moved genus's folders go out under its new family, whenever they were ad
   })
 }
 
+test "a dispute about a genus's new family holds its folders until the move ends" {
+  stop = each(Stop.all)
+  rubrum = "OK F1 Aceraceae Acer rubrum = Aceraceae Acer rubrum"
+  with_server(() => {
+    for station in ["s1", "s2"] { sign_in(station) }
+    make_edits(["ADD F1 Aceraceae Acer rubrum"])
+    expect send("s1", "NEXT 0") == rubrum
+    make_edits([
+      "MOVE Aceraceae Acer = Sapindaceae",
+      "DISPUTE Sapindaceae Acer",
+      "ADD F2 Aceraceae Acer negundo",
+    ])
+
+    restart(stop)
+    expect send("s1", "NEXT 0") == "NONE"
+    expect send("ann", "FOLDER F2")
+      == "OK F2 held - Aceraceae Acer negundo = Sapindaceae Acer negundo"
+    make_edits(["UNMOVE Aceraceae Acer"])
+    expect send("s1", "NEXT 0") == rubrum
+    expect send("ann", "GENUS Sapindaceae Acer") == "OK moved=- disputed=yes"
+  })
+}
+
+test "a request about a genus is refused if it's malformed, a station's edit, or about none" {
+  with_server(() => {
+    make_edits(["ADD F1 Poaceae Poa annua"])
+    for request in [
+      "DISPUTE Poaceae Pao",
+      "SETTLE Poa annua",
+      "MOVE Gramineae Poa = Poaceae",
+      "MOVE Gramineae Poa = Gramineae",
+      "UNMOVE Gramineae Poa",
+      "GENUS Gramineae Poa",
+    ] {
+      expect send("ann", request) == "ERR missing"
+    }
+
+    sign_in("s1")
+    for request in [
+      "MOVE Poaceae Poa = Gramineae Poa",
+      "MOVE Poaceae Poa annua = Gramineae",
+      "MOVE Poaceae Poa = x",
+      "MOVE Poaceae Poa Gramineae",
+      "UNMOVE Poaceae Poa annua",
+      "GENUS Poaceae",
+      "DISPUTE Poaceae",
+      "DISPUTE Poaceae Poa x",
+      "NAME Poaceae Poa",
+    ] {
+      for client in ["ann", "s1"] { expect send(client, request) == "ERR bad" }
+    }
+
+    for request in [
+      "MOVE Poaceae Poa = Gramineae",
+      "UNMOVE Poaceae Poa",
+      "DISPUTE Poaceae Poa",
+      "SETTLE Poa annua",
+    ] {
+      expect send("s1", request) == "ERR denied"
+    }
+
+    expect send("s1", "GENUS Poaceae Poa") == "OK moved=- disputed=no"
+  })
+}
+
 // ## Old data
 
 // The last version in which DISPUTE recorded names saved this, after `DISPUTE Rosaceae Rosa alba`

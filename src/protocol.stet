@@ -21,8 +21,14 @@ pub type Edit =
   | dispute_genus(Genus)
   | settle_genus(Genus)
   | move(genus: Genus, family: Family)
+  | unmove(Genus)
 
-pub type Query = chain(Key) | folder(FolderId) | list(status: Status, after: Text) | counts
+pub type Query =
+  | chain(Key)
+  | genus(Genus)
+  | folder(FolderId)
+  | list(status: Status, after: Text)
+  | counts
 
 // Returns the role and the token in a connection's first line. The token may have spaces in it.
 pub fn parse_sign_in(line: [u8]) -> (Role, Text) {
@@ -61,7 +67,9 @@ pub fn parse(line: [u8]) -> Request {
       family = names.parse_family(arguments[at + 1..]) else fail Refusal.bad
       :edit_herbarium(:move(parse_genus(arguments[..at]), family))
     }
+    "UNMOVE" => :edit_herbarium(:unmove(parse_genus(arguments)))
     "CHAIN" => :query(:chain(parse_name(arguments).key))
+    "GENUS" => :query(:genus(parse_genus(arguments)))
     "FOLDER" => :query(:folder(parse_only_id(arguments)))
     "LIST" => match arguments {
       [status] => :query(:list(parse_status(status), ""))

@@ -188,6 +188,18 @@ pub fn State.move_genus(edit self, genus: Genus, family: Family) {
   for key in @taxonomy.names_in(genus) { @check_quotas(key) }
 }
 
+// This only splits groups, so it can't pass a quota.
+pub fn State.unmove(edit self, genus: Genus) {
+  spec before = old self
+  claim if before.taxonomy.knows_genus(genus) { succeeds } else { fails :missing }
+  claim if succeeds { @taxonomy.sets_move(before.taxonomy, genus, none) }
+  claim @taxonomy.has_same_names(before.taxonomy) and @taxonomy.has_same_disputes(before.taxonomy)
+  claim @folders.differs_only_in_filing(before.folders)
+
+  if not @taxonomy.has_genus(genus) { fail Refusal.missing }
+  @refile(@taxonomy.unmove(genus))
+}
+
 fn State.refile(edit self, labels: [Key]) {
   claim @folders.differs_only_in_filing(old @folders)
   claim if old @is_filed_except(labels) { @is_filed_except([]) }
