@@ -814,8 +814,12 @@ test "whatever fails, a request is carried out in full or not at all, and a conf
   set_time_limit(120s)
 
   // The waiting folders have the labels 2, 3 and 4. Each of these steps changes something.
-  setup =
-    opening_steps([0, 1, 2, 3, 4], :damaged) + [:synonym(2, 3, :plain, :plain), :dispute(3, :plain)]
+  setup = opening_steps([0, 1, 2, 3, 4], :damaged) + [
+    :synonym(2, 3, :plain, :plain),
+    :dispute(3, :plain),
+    :move(0, 2, :plain),
+    :dispute_genus(2, :plain),
+  ]
   step = each<Step>(
     :add(7, 5, :plain),
     :remove(1),
@@ -824,6 +828,10 @@ test "whatever fails, a request is carried out in full or not at all, and a conf
     :synonym(3, 5, :plain, :plain),
     :accept(2, :plain),
     :settle(3, :plain),
+    :move(3, 0, :capitals),
+    :unmove(0, :plain),
+    :dispute_genus(4, :plain),
+    :settle_genus(2, :plain),
     :report(:s2, 0, :imaged),
   )
   with_server(() => {

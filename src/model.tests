@@ -4,21 +4,20 @@ import ./samples { request, station_request }
 import ./state { State }
 
 // With so few names, folders and stations, random steps often involve the same ones.
-pub type Plant = Int where 0 <= it < 6
+pub type Family = Int where 0 <= it < 3
+pub type Plant = Int where 0 <= it < 9
 pub type Spelling = plain | capitals | hybrid
 pub type Slot = Int where 0 <= it < 8
 pub type Station = s1 | s2
 pub type Outcome = imaged | damaged
 
-// These are in taxonomic order, so the model compares plants by number.
-const plants: List<(Text, Text, Text)> = [
-  ("Poaceae", "Poa", "trivialis"),
-  ("Poaceae", "Zea", "mays"),
-  ("Rosaceae", "Rosa", "alba"),
-  ("Rosaceae", "Rosa", "canina"),
-  ("Rosaceae", "Rubus", "caesius"),
-  ("Sapindaceae", "Acer", "rubrum"),
-]
+// Each family has each species. They're in taxonomic order, so the model compares plants by number.
+const families: List<Text> = ["Poaceae", "Rosaceae", "Sapindaceae"]
+const species: List<(Text, Text)> = [("Rosa", "alba"), ("Rosa", "canina"), ("Rubus", "caesius")]
+
+fn in_family(plant: Plant, family: Family) -> Plant { family * 3 + plant % 3 }
+
+fn genus_of(plant: Plant) -> Text { "{families[plant / 3]} {species[plant % 3].0}" }
 
 // These are in byte order, so the model compares folders by slot.
 const ids: List<Text> = ["-1", "10", "9", "F1", "F1.2", "Z", "_", "f1"]
@@ -26,7 +25,8 @@ const ids: List<Text> = ["-1", "10", "9", "F1", "F1.2", "Z", "_", "f1"]
 const statuses: List<Text> = ["waiting", "held", "out", "imaged", "damaged"]
 
 fn typed(plant: Plant, spelling: Spelling = :plain) -> Text {
-  (family, genus, epithet) = plants[plant]
+  family = families[plant / 3]
+  (genus, epithet) = species[plant % 3]
   match spelling {
     :plain => "{family} {genus} {epithet}"
     :capitals => "{family} {genus} {epithet}".upper_ascii()
@@ -36,6 +36,19 @@ fn typed(plant: Plant, spelling: Spelling = :plain) -> Text {
 
 fn shown(plant: Plant, spelling: Spelling) -> Text { typed(plant, spelling).replace(" x ", " ×") }
 
+fn typed_genus(plant: Plant, spelling: Spelling) -> Text {
+  typed(plant, spelling).words().list()[..2].join(" ")
+}
+
+fn typed_family(family: Family, spelling: Spelling) -> Text {
+  match spelling {
+    :plain => families[family]
+    :capitals => families[family].upper_ascii()
+    :hybrid => "×{families[family]}"
+  }
+}
+
+// A step about a genus names it by one of its plants.
 pub type Step =
   | add(Slot, Plant, Spelling)
   | remove(Slot)
@@ -44,6 +57,10 @@ pub type Step =
   | accept(Plant, Spelling)
   | dispute(Plant, Spelling)
   | settle(Plant, Spelling)
+  | move(Plant, Family, Spelling)
+  | unmove(Plant, Spelling)
+  | dispute_genus(Plant, Spelling)
+  | settle_genus(Plant, Spelling)
   | next(Station)
   | report(Station, Slot, Outcome)
 
@@ -57,6 +74,11 @@ pub fn Step.line(self) -> Text {
     :accept(plant, spelling) => "ACCEPT {typed(plant, spelling)}"
     :dispute(plant, spelling) => "DISPUTE {typed(plant, spelling)}"
     :settle(plant, spelling) => "SETTLE {typed(plant, spelling)}"
+    :move(plant, family, spelling) =>
+      "MOVE {typed_genus(plant, spelling)} = {typed_family(family, spelling)}"
+    :unmove(plant, spelling) => "UNMOVE {typed_genus(plant, spelling)}"
+    :dispute_genus(plant, spelling) => "DISPUTE {typed_genus(plant, spelling)}"
+    :settle_genus(plant, spelling) => "SETTLE {typed_genus(plant, spelling)}"
     :next(_) => "NEXT 0"
     :report(_, slot, outcome) => "{outcome.name.upper_ascii()} {ids[slot]}"
   }
@@ -71,10 +93,14 @@ pub fn Step.station(self) -> Station? {
 
 data ModelFolder { label: Plant, station: Station? = none, outcome: Outcome? = none }
 
+data ModelMove { family: Family, shown: Text }
+
 pub type Model {
   spellings: Map<Plant, Text> = Map(),  // Each name that's known, as it's shown.
   synonyms: Map<Plant, Plant> = Map(),
   disputed: Set<Plant> = Set(),
+  moves: Map<Text, ModelMove> = Map(),
+  disputed_genera: Set<Text> = Set(),
   folders: Map<Slot, ModelFolder> = Map(),
 }
 
@@ -82,6 +108,15 @@ pub fn Model.new() -> Model { Model {} }
 
 // Takes a step, and returns the reply that it should get.
 pub fn Model.take_step(edit self, step: Step) -> Text {
+  var after = copy self
+  reply = after.apply(step)
+  if after.has_loop() { return "ERR cycle" }
+  after.record_needed_names()
+  self = after
+  reply
+}
+
+fn Model.apply(edit self, step: Step) -> Text {
   match step {
     :add(slot, plant, spelling) => {
       if @folders.has(slot) { return "ERR exists" }
@@ -95,13 +130,13 @@ pub fn Model.take_step(edit self, step: Step) -> Text {
     }
     :name(plant, spelling) => @spellings[plant] = shown(plant, spelling)
     :synonym(plant, target, spelling, target_spelling) => {
-      if @chain(target).has(plant) { return "ERR cycle" }
       @record(plant, spelling)
       @record(target, target_spelling)
       @synonyms[plant] = target
     }
     :accept(plant, _) => {
       if not @spellings.has(plant) { return "ERR missing" }
+      if @moves.has(genus_of(plant)) { return "ERR moved" }
       @synonyms.swap_remove(plant)
     }
     :dispute(plant, _) => {
@@ -111,6 +146,22 @@ pub fn Model.take_step(edit self, step: Step) -> Text {
     :settle(plant, _) => {
       if not @spellings.has(plant) { return "ERR missing" }
       @disputed.swap_remove(plant)
+    }
+    :move(plant, family, spelling) => {
+      if not @knows_genus(plant) { return "ERR missing" }
+      @moves[genus_of(plant)] = ModelMove { family, shown: typed_family(family, spelling) }
+    }
+    :unmove(plant, _) => {
+      if not @knows_genus(plant) { return "ERR missing" }
+      @moves.swap_remove(genus_of(plant))
+    }
+    :dispute_genus(plant, _) => {
+      if not @knows_genus(plant) { return "ERR missing" }
+      @disputed_genera.add(genus_of(plant))
+    }
+    :settle_genus(plant, _) => {
+      if not @knows_genus(plant) { return "ERR missing" }
+      @disputed_genera.swap_remove(genus_of(plant))
     }
     :next(station) => {
       slot = @next_for(station) else return "NONE"
@@ -132,16 +183,55 @@ fn Model.record(edit self, plant: Plant, spelling: Spelling) {
   if not @spellings.has(plant) { @spellings[plant] = shown(plant, spelling) }
 }
 
+fn Model.knows_genus(self, plant: Plant) -> Bool {
+  @spellings.keys().any(known => genus_of(known) == genus_of(plant))
+}
+
+fn Model.moved(self, plant: Plant) -> Plant? {
+  in_family(plant, try @moves.get(genus_of(plant))?.family)
+}
+
+fn Model.target(self, plant: Plant) -> Plant? {
+  if @synonyms.has(plant) { @synonyms[plant] } else { @moved(plant) }
+}
+
+// Whether a chain, or the moves by themselves, go on for more steps than there are plants.
+fn Model.has_loop(self) -> Bool {
+  for plant in 0..9 {
+    var by_chain: Plant? = plant, by_moves: Plant? = plant
+    for _ in 0..9 {
+      if by_chain is some(last) { by_chain = @target(last) }
+      if by_moves is some(last) { by_moves = @moved(last) }
+    }
+
+    if by_chain is not none or by_moves is not none { return true }
+  }
+
+  false
+}
+
+fn Model.record_needed_names(edit self) {
+  for plant in @spellings.keys() {
+    chain = @chain(plant)
+    for i in 1..chain.size {
+      if @spellings.has(chain[i]) { continue }
+      [_, genus, epithet] = @spellings[chain[i - 1]].words().list() else panic("it has three words")
+      @spellings[chain[i]] = "{@moves[genus_of(chain[i - 1])].shown} {genus} {epithet}"
+    }
+  }
+}
+
 fn Model.chain(self, plant: Plant) -> List<Plant> {
   var chain: List<Plant> = [plant]
-  while @synonyms.get(chain[chain.size - 1]) is some(next) { chain.push(next) }
+  while @target(chain[chain.size - 1]) is some(next) { chain.push(next) }
   chain
 }
 
 fn Model.accepted(self, slot: Slot) -> Plant { @chain(@folders[slot].label).reversed()[0] }
 
 fn Model.is_clear(self, slot: Slot) -> Bool {
-  not @chain(@folders[slot].label).any(plant => @disputed.has(plant))
+  not @chain(@folders[slot].label)
+    .any(plant => @disputed.has(plant) or @disputed_genera.has(genus_of(plant)))
 }
 
 fn Model.next_for(self, station: Station) -> Slot? {
@@ -174,9 +264,19 @@ fn Model.folder_line(self, slot: Slot) -> Text {
 
 fn Model.chain_reply(self, plant: Plant) -> Text {
   if not @spellings.has(plant) { return "ERR missing" }
-  listing(
-    @chain(plant).map(link => @spellings[link] + if @disputed.has(link) { " disputed" } else { "" })
-  )
+  listing(@chain(plant).map(link => @chain_line(link)))
+}
+
+fn Model.chain_line(self, plant: Plant) -> Text {
+  own = if @disputed.has(plant) { " disputed" } else { "" }
+  inherited = if @disputed_genera.has(genus_of(plant)) { " genus-disputed" } else { "" }
+  "{@spellings[plant]}{own}{inherited}"
+}
+
+fn Model.genus_reply(self, plant: Plant) -> Text {
+  if not @knows_genus(plant) { return "ERR missing" }
+  disputed = if @disputed_genera.has(genus_of(plant)) { "yes" } else { "no" }
+  "OK moved={@moves.get(genus_of(plant))?.shown else "-"} disputed={disputed}"
 }
 
 fn listing(lines: List<Text>) -> Text { (["OK {lines.size}"] + lines).join("\n") }
@@ -185,8 +285,9 @@ fn listing(lines: List<Text>) -> Text { (["OK {lines.size}"] + lines).join("\n")
 pub fn Model.queries(self) -> List<(Text, Text)> {
   counts = statuses.map(status => "{status}={@with_status(status).size}")
   var queries: List<(Text, Text)> = [("COUNT", "OK {counts.join(" ")}")]
-  for plant in 0..6 {
+  for plant in 0..9 {
     queries.push(("CHAIN {typed(plant, :hybrid)}", @chain_reply(plant)))
+    queries.push(("GENUS {typed_genus(plant, :hybrid)}", @genus_reply(plant)))
   }
 
   for slot in 0..8 {
@@ -251,5 +352,29 @@ test "after every step, the reply, the queries and the queue are the same as the
     take_step(edit state, edit model, step)
     for (query, reply) in model.queries() { expect request(edit state, query) == reply }
     expect_same_queue(copy state, copy model)
+  }
+}
+
+// Among all the kinds of step, a run seldom has several moves and links in one chain.
+type Relinking = synonym(Plant, Plant, Spelling) | move(Plant, Family, Spelling) | unmove(Plant)
+
+test "moves and synonyms alone, in any order, give the same chains as the model's" (
+  labels: [Plant; 5],
+  disputed: Plant,
+  relinkings: List<Relinking>,
+) {
+  var state = State.new(), model = Model.new()
+  for step in opening_steps(labels, :imaged) + [:dispute_genus(disputed, :plain)] {
+    take_step(edit state, edit model, step)
+  }
+
+  for relinking in relinkings {
+    take_step(edit state, edit model, match relinking {
+      :synonym(plant, target, spelling) => :synonym(plant, target, :plain, spelling)
+      :move(plant, family, spelling) => :move(plant, family, spelling)
+      :unmove(plant) => :unmove(plant, :plain)
+    })
+
+    for (query, reply) in model.queries() { expect request(edit state, query) == reply }
   }
 }
