@@ -9,7 +9,7 @@ import server/listener
 import server/saved_state
 import ./access { Seats }
 import ./commands
-import ./state { database, State }
+import ./state { database, store_options, State }
 import ./talk
 import ./waiting { Line }
 
@@ -50,7 +50,7 @@ fn main() {
   options = cli.read<Options>("herbarium")
   tokens = access.read_tokens()
   data: Path = options.data?.path() else "data"
-  with saved_state.Store = database.open_in(data),
+  with saved_state.Store = database.open_in(data, store_options),
       Line = waiting.new_line(),
       Seats = access.new_seats() {
     database.upkeep().run(() => run_listener(options.listen, tokens))

@@ -3,7 +3,7 @@ import system { FakeEnv }
 import server/listener
 import server/saved_state
 import ./access { Seats }
-import ./state { database }
+import ./state { database, store_options }
 import ./talk
 import ./waiting { new_line, Line }
 
@@ -20,7 +20,9 @@ pub fn environment() -> FakeEnv {
 
 pub fn serve() {
   tokens = access.read_tokens()
-  with saved_state.Store = database.open_in("data"), Line = new_line(), Seats = access.new_seats() {
+  with saved_state.Store = database.open_in("data", store_options),
+      Line = new_line(),
+      Seats = access.new_seats() {
     _ = database.upkeep().run(
       () => listener.serve(
         "127.0.0.1",

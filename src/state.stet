@@ -1,5 +1,6 @@
 // The stored data, and the edits that can be made to it. An edit runs on a draft, which is
 // discarded if it fails.
+import system
 import server/saved_state
 import server/store
 import ./folders { Folder, Folders, Outcome }
@@ -7,8 +8,8 @@ import ./names { Family, Genus, Key, Name }
 import ./refusal { Refusal }
 import ./taxonomy { Taxonomy }
 
-// An edit to a name refiles everything under it in one change. These quotas keep that change small
-// enough to save, so that a dispute is never refused for its size.
+// An edit to a name refiles everything under it in one change. These quotas keep that change short,
+// since every other client waits for it.
 const max_names_per_accepted_name = 10_000
 const max_folders_per_accepted_name = 25_000
 
@@ -20,6 +21,12 @@ pub type State {
 pub State is store.Tables
 
 pub const database = saved_state.Database<State>.new()
+
+// An edit to a genus refiles all of it in one change too, and a genus can grow to any size while
+// it's moved or disputed. With a limit on a change, that could never be undone.
+pub const store_options: saved_state.Options = saved_state.Options {
+  max_change_bytes: system.no_limit,
+}
 
 pub fn State.new() -> State { State {} }
 

@@ -1,6 +1,7 @@
 // Handles one connection. A request that changes something gets its reply once that's on disk.
 import error
 import net
+import tasks
 import server/listener
 import server/rules
 import server/saved_state
@@ -17,6 +18,8 @@ pub const options: listener.Options = listener.Options {
   request_read_timeout: 30s,
   shutdown_timeout: 4s,
   files_per_connection: 0,
+  // An edit to a genus takes time in proportion to its size, and mustn't be stopped for that.
+  limits: tasks.Limits { cpu: :per_slice(forever) },
 }
 
 pub fn handle_connection(edit connection: listener.Connection, tokens: Tokens) {

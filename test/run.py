@@ -1,62 +1,10 @@
 #!/usr/bin/env python3
-"""Runs the built server on real sockets, with many stations and the largest allowed group of names.
-
-The test runner sets PROGRAM and PORT, and starts this in an empty directory.
-"""
-import os
-import socket
-import subprocess
+"""Runs the built server on real sockets, with many stations and the largest allowed group of names."""
 from concurrent.futures import ThreadPoolExecutor
 
-PORT = int(os.environ["PORT"])
-STATIONS = [f"s{number}" for number in range(200)]
+from harness import MAX_FOLDERS, MAX_NAMES, STATIONS, Client, edit_in_parallel, long_name, start_server
+
 SHARE = 50  # how many folders each station takes in check_busy_stations
-MAX_NAMES, MAX_FOLDERS = 10_000, 25_000
-
-
-def token(name):
-    return f"the-secret-token-of-{name}"
-
-
-def start_server():
-    tokens = {
-        "CURATORS": f"ann:{token('ann')}",
-        "STATIONS": ",".join(f"{name}:{token(name)}" for name in STATIONS),
-    }
-    command = [os.environ["PROGRAM"], "--listen", f"127.0.0.1:{PORT}"]
-    server = subprocess.Popen(command, env=os.environ | tokens, stdout=subprocess.PIPE)
-    assert server.stdout.readline().startswith(b"listening"), "the server didn't start"
-    return server
-
-
-class Client:
-    def __init__(self, role="CURATOR", name="ann"):
-        connection = socket.create_connection(("127.0.0.1", PORT), timeout=60)
-        self.stream = connection.makefile("rw", encoding="utf-8")
-        self.expect(f"{role} {token(name)}", f"OK {name}")
-
-    def ask(self, request):
-        self.stream.write(request + "\n")
-        self.stream.flush()
-        return self.read_line()
-
-    def read_line(self):
-        return self.stream.readline().rstrip("\n")
-
-    def expect(self, request, wanted="OK"):
-        reply = self.ask(request)
-        assert reply == wanted, f"{request} gave {reply!r}, and not {wanted!r}"
-
-
-def edit_in_parallel(requests, connections=100):
-    """Edits that arrive together share a sync, which makes this quick on a slow disk."""
-    def send_share(first):
-        curator = Client()
-        for request in requests[first::connections]:
-            curator.expect(request)
-
-    with ThreadPoolExecutor(connections) as pool:
-        list(pool.map(send_share, range(connections)))
 
 
 def photograph_all(name):
@@ -89,11 +37,6 @@ def check_busy_stations():
     edit_in_parallel([f"ADD B{number} Poaceae Poa annua" for number in range(SHARE * len(STATIONS))])
     with ThreadPoolExecutor(len(STATIONS)) as pool:
         list(pool.map(photograph_share, STATIONS))
-
-
-def long_name(number):
-    """Each word has the most bytes allowed, and Hangul takes three times as many in a name's key."""
-    return " ".join([f"{number:04x}" + "각" * 20] * 3)
 
 
 def check_largest_group():

@@ -1,0 +1,26 @@
+#!/usr/bin/env python3
+"""Edits a genus that takes longer than the 10 s for which a connection may usually compute.
+
+It takes a few minutes and about 7 GB of memory. Run it in an empty directory, with PROGRAM and PORT set.
+"""
+import pathlib
+import sys
+
+sys.path.append(str(pathlib.Path(__file__).resolve().parent.parent / "test"))
+from harness import Client, edit_in_parallel, start_server
+
+FOLDERS = 400_000
+WORD = "각" * 19
+
+server = start_server()
+try:
+    curator, genus = Client(), f"old{WORD} genus{WORD}"
+    curator.expect(f"NAME {genus} first")
+    curator.expect(f"MOVE {genus} = new{WORD}")
+    curator.expect(f"DISPUTE {genus}")
+    edit_in_parallel([f"ADD {n:064} {genus} {n // 4}{WORD}" for n in range(FOLDERS)])
+    curator.expect(f"SETTLE {genus}")
+    curator.expect(f"UNMOVE {genus}")
+    curator.expect("COUNT", f"OK waiting={FOLDERS} held=0 out=0 imaged=0 damaged=0")
+finally:
+    server.kill()
