@@ -538,6 +538,35 @@ test "a request about a genus is refused if it's malformed, a station's edit, or
   })
 }
 
+test "when two curators' edits would make a loop with a move, one is refused" {
+  other = each("MOVE B g = A", "SYNONYM B g a = A g a")
+  with_server(() => {
+    make_edits(["NAME A g a", "NAME B g a"])
+    sign_in("bo")
+    (first, second) = simulate(
+      only: [],
+      () => tasks.all(() => send("ann", "MOVE A g = B"), () => send("bo", other)),
+    )
+    expect [first, second].sorted() == ["ERR cycle", "OK"]
+  })
+}
+
+test "a folder that's added as its genus is moved or disputed doesn't miss either" {
+  (request, shown) = each(
+    ("MOVE A g = B", "waiting - A g new = B g new"),
+    ("DISPUTE A g", "held - A g new = A g new"),
+  )
+  with_server(() => {
+    make_edits(["NAME A g a"])
+    sign_in("bo")
+    replies = simulate(
+      only: [],
+      () => tasks.all(() => send("ann", request), () => send("bo", "ADD F1 A g new")),
+    )
+    expect replies == ("OK", "OK") and send("ann", "FOLDER F1") == "OK F1 {shown}"
+  })
+}
+
 // ## Old data
 
 // The last version in which DISPUTE recorded names saved this, after `DISPUTE Rosaceae Rosa alba`
@@ -555,6 +584,32 @@ test "a name that an earlier version recorded by a dispute alone is known, and s
     expect send("ann", "ADD F1 Rosaceae Rosa alba") == "OK"
     expect send("s1", "NEXT 0") == "NONE"
     expect send("ann", "DISPUTE Rosaceae Rosa alba") == "OK"
+  })
+}
+
+// The last version without moves saved this, in the same way.
+const data_before_genera = embed "data_before_genera/"
+
+test "data from before genera gives the same answers, and its genera can be moved and disputed" {
+  with_server(() => {
+    send_sigterm()
+    for (file, contents) in data_before_genera { write_file("old/{file}", contents) }
+    start(["--listen", "127.0.0.1:8090", "--data", "old"])
+    reconnect("ann")
+
+    for (request, reply) in [
+      ("FOLDER F1", "OK F1 out s1 Aceraceae Acer rubrum = Aceraceae Acer rubrum"),
+      ("FOLDER F2", "OK F2 waiting - Aceraceae Acer dasycarpum = Aceraceae Acer saccharinum"),
+      ("FOLDER F3", "OK F3 held - Aceraceae Acer negundo = Aceraceae Acer negundo"),
+      ("GENUS Aceraceae Acer", "OK moved=- disputed=no"),
+      ("MOVE Aceraceae Acer = Sapindaceae", "OK"),
+      ("FOLDER F2", "OK F2 waiting - Aceraceae Acer dasycarpum = Sapindaceae Acer saccharinum"),
+      ("FOLDER F3", "OK F3 held - Aceraceae Acer negundo = Sapindaceae Acer negundo"),
+      ("DISPUTE Aceraceae Acer", "OK"),
+      ("COUNT", "OK waiting=0 held=2 out=1 imaged=0 damaged=0"),
+    ] {
+      expect send("ann", request) == reply
+    }
   })
 }
 

@@ -1,0 +1,2 @@
+
+1780116142 3132 10 2 1635
