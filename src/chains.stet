@@ -37,6 +37,39 @@ pub spec fn Taxonomy.is_chain_of(self, key: Key, chain: [Key]) -> Bool {
     and @target_of(chain[chain.size - 1]) is none
 }
 
+// Whether the chain of `start`, which needn't be known yet, passes through `key`.
+pub spec fn Taxonomy.leads_to(self, start: Key, key: Key) -> Bool {
+  any chain: List<Key> { @is_chain_of(start, chain) and chain.has(key) }
+}
+
+// Whether each of these names is a synonym of another of them, so that their chains never end.
+spec fn Taxonomy.is_loop(self, keys: [Key]) -> Bool {
+  keys.size > 0 and every key in keys {
+    @knows(key) and @target_of(key) is some(target) and keys.has(target)
+  }
+}
+
+pub spec fn Taxonomy.has_loop(self) -> Bool {
+  any keys: List<Key> { @is_loop(keys) }
+}
+
+// Whether `route` starts at `genus`, follows each move, and ends at a genus that isn't moved.
+spec fn Taxonomy.is_route_of(self, genus: Genus, route: [Genus]) -> Bool {
+  route.size > 0
+    and route[0] == genus
+    and (every i in 1..route.size {
+      @move_of(route[i - 1])?.key == route[i].family and route[i].name == genus.name
+    })
+    and @move_of(route[route.size - 1]) is none
+}
+
+// Whether moving a genus to `family` would lead back to its own, directly or through other moves.
+pub spec fn Taxonomy.leads_back(self, genus: Genus, family: Family) -> Bool {
+  any route: List<Genus> {
+    @is_route_of(Genus { family: family.key, name: genus.name }, route) and route.has(genus)
+  }
+}
+
 pub spec fn Taxonomy.has_dispute(self, chain: [Key]) -> Bool {
   any key in chain { @is_disputed(key) or @is_genus_disputed(genus_of(key)) }
 }
@@ -55,16 +88,36 @@ pub spec fn Taxonomy.has_same_disputes(self, before: Taxonomy) -> Bool {
     and (every genus: Genus { @is_genus_disputed(genus) == before.is_genus_disputed(genus) })
 }
 
-// Whether the names are those from `before`, and any of `typed` that are new, as first spelled.
+// Whether a move leads the chain of `source` to `key`, which has its family as the move spelled it,
+// and its other words as `source` does.
+spec fn Taxonomy.is_moved_from(self, key: Key, source: Key) -> Bool {
+  @link_of(source) is none
+    and @target_of(source) == key
+    and @move_of(genus_of(source)) is some(family)
+    and @spelling_of(source) is some(old_spelling)
+    and @spelling_of(key) is some(spelling)
+    and spelling.bytes == names.with_first_word(old_spelling, family.spelling)
+}
+
+spec fn Taxonomy.is_needed_by_move(self, key: Key) -> Bool {
+  any source: Key { @is_moved_from(key, source) }
+}
+
+// Whether the names are those from `before`, any of `typed` that are new, as first spelled, and
+// otherwise only ones that a move needs.
 pub spec fn Taxonomy.adds_names(self, before: Taxonomy, typed: [Name]) -> Bool {
   every key: Key {
-    @spelling_of(key)
-      == (before.spelling_of(key) else typed.first_where(name => name.key == key)?.spelling)
+    match before.spelling_of(key) else typed.first_where(name => name.key == key)?.spelling {
+      some(spelling) => @spelling_of(key) == spelling
+      none => not @knows(key) or @is_needed_by_move(key)
+    }
   }
 }
 
-// Whether `typed` is now known and spelled that way, and every other name is as it was `before`.
+// Whether `typed` is now known and spelled that way. If it was known `before`, every other name is
+// as it was.
 pub spec fn Taxonomy.sets_spelling(self, before: Taxonomy, typed: Name) -> Bool {
+  if not before.knows(typed.key) { return @adds_names(before, [typed]) }
   every key: Key {
     @spelling_of(key) == if key == typed.key { typed.spelling } else { before.spelling_of(key) }
   }
@@ -148,8 +201,8 @@ pub spec fn Taxonomy.chain_of(self, key: Key) -> [Key] {
 
 pub spec fn Taxonomy.accepted_name(self, key: Key) -> Key { @chain_of(key).last() else key }
 
-// Following synonyms from any name ends at an accepted name. The name's filing has that one, and is
-// held exactly when the chain passes through a disputed name or genus.
+// Following synonyms and moves from any known name ends at an accepted name. The name's filing has
+// that one, and is held exactly when the chain passes through a disputed name or genus.
 pub proof fn chain_ends_at_filing(taxonomy: Taxonomy, key: Key) {
   require taxonomy.is_valid() and taxonomy.knows(key)
   claim taxonomy.is_chain_of(key, taxonomy.chain_of(key))
@@ -160,11 +213,48 @@ pub proof fn chain_ends_at_filing(taxonomy: Taxonomy, key: Key) {
   if taxonomy.target_of(key) is some(target) { chain_ends_at_filing(taxonomy, target) }
 }
 
-// A chain depends only on the links.
+// A known name's chain depends only on the links and moves.
 pub proof fn same_links_same_chain(first: Taxonomy, second: Taxonomy, key: Key) {
   require first.is_valid() and second.is_valid() and second.has_same_links(first)
+  require first.knows(key) and second.knows(key)
   claim second.chain_of(key) == first.chain_of(key)
   decreases first.depth_of(key)
 
   if first.target_of(key) is some(target) { same_links_same_chain(first, second, target) }
+}
+
+// A name has only one chain, and a genus only one route.
+proof fn one_chain(taxonomy: Taxonomy, key: Key, first: [Key], second: [Key]) {
+  require taxonomy.is_chain_of(key, first) and taxonomy.is_chain_of(key, second)
+  claim first == second
+
+  prove every i in 0..min(first.size, second.size) { first[i] == second[i] }
+}
+
+proof fn one_route(taxonomy: Taxonomy, genus: Genus, first: [Genus], second: [Genus]) {
+  require taxonomy.is_route_of(genus, first) and taxonomy.is_route_of(genus, second)
+  claim first == second
+
+  prove every i in 0..min(first.size, second.size) { first[i] == second[i] }
+}
+
+pub proof fn valid_has_no_loop(taxonomy: Taxonomy) {
+  require taxonomy.is_valid()
+  claim not taxonomy.has_loop()
+
+  prove every keys: List<Key> {
+    if keys.size > 0 { not taxonomy.is_loop(keys) }
+  } by {
+    leaves_loop(taxonomy, keys, keys[0])
+  }
+}
+
+proof fn leaves_loop(taxonomy: Taxonomy, keys: [Key], key: Key) {
+  require taxonomy.is_valid() and keys.has(key)
+  claim not taxonomy.is_loop(keys)
+  decreases taxonomy.depth_of(key)
+
+  if taxonomy.knows(key) and taxonomy.target_of(key) is some(target) and keys.has(target) {
+    leaves_loop(taxonomy, keys, target)
+  }
 }

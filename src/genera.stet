@@ -53,22 +53,49 @@ fn Taxonomy.moved_key(self, key: Key) -> Key? {
   Key { ..key, family: family.key }
 }
 
+spec fn Taxonomy.moves_name(self, name: Name, moved: Name) -> Bool {
+  @move_of(genus_of(name.key)) is some(family)
+    and moved.key == Key { ..name.key, family: family.key }
+    and moved.spelling.bytes == names.with_first_word(name.spelling, family.spelling)
+}
+
 fn Taxonomy.moved_name(self, name: Name) -> Name? {
+  claim if result is some(moved) { @moves_name(name, moved) }
+
   in_family(name, try @genus_entry(genus_of(name.key)).moved_to)
 }
 
 // The known names that a move makes synonyms of this one.
 fn Taxonomy.moved_synonyms_of(self, key: Key) -> List<Key> {
+  claim every other: Key {
+    if @knows(other) and @link_of(other) is none and @target_of(other) == key { result.has(other) }
+  }
+
   moved_here = @genera.all_with_key(it => it.moved_to, genus_of(key)).keys()
-  moved_here
-    .map(genus => Key { ..key, family: genus.family })
-    .filter(other => @entries.get(other) is some(entry) and entry.synonym_of is none)
+  candidates = moved_here.map(genus => Key { ..key, family: genus.family })
+  prove every other: Key {
+    if @link_of(other) is none and @target_of(other) == key { candidates.has(other) }
+  } by {
+    prove moved_here.has(genus_of(other))
+  }
+
+  candidates.filter(other => @entries.get(other) is some(entry) and entry.synonym_of is none)
 }
 
 // Returns a genus, the one that it's moved to, and so on up to one that isn't moved.
 fn Taxonomy.route(self, genus: Genus) -> List<Genus> {
+  claim @is_route_of(genus, result)
+
   var route: List<Genus> = [genus], last = copy genus
   while @genus_entry(last).moved_to is some(family) {
+    invariant route.size > 0
+      and route[0] == genus
+      and route[route.size - 1] == last
+      and last.name == genus.name
+    invariant every i in 1..route.size {
+      @move_of(route[i - 1])?.key == route[i].family and route[i].name == genus.name
+    }
+
     last.family = family.key
     route.push(last)
   }
@@ -78,21 +105,61 @@ fn Taxonomy.route(self, genus: Genus) -> List<Genus> {
 
 // Moves a genus, in place of any move that it had. Returns the names whose filing may have changed.
 pub fn Taxonomy.move_genus(edit self, genus: Genus, family: Family) -> List<Key> {
-  claim if succeeds { @sets_move(old self, genus, family) } else { fails :cycle }
+  claim if (old self).leads_back(genus, family) {
+    fails :cycle
+  } else {
+    @sets_move(old self, genus, family)
+      and @adds_names(old self, [])
+      and (succeeds or (fails :cycle and @has_loop()))
+  }
+
   claim @has_same_disputes(old self)
   claim if succeeds and old @is_valid() { @is_valid() }
   claim if succeeds { @lists_changes(old self, result) }
 
-  if @route(Genus { ..genus, family: family.key }).has(genus) { fail Refusal.cycle }
-  for key in @names_in(genus) {
-    entry = @entry(key)
-    if entry.synonym_of is none {
-      @record(in_family(Name { key, spelling: entry.spelling }, family))
-    }
+  start = Genus { ..genus, family: family.key }
+  route = @route(start)
+  prove every other: List<Genus> {
+    if @is_route_of(start, other) { other == route }
+  } by {
+    one_route(self, start, other, route)
   }
 
+  if route.has(genus) { fail Refusal.cycle }
   @genera.put(genus, GenusEntry { ..@genus_entry(genus), moved_to: family })
+  @record_moved_names(genus)
   @refresh_from(@chains_from(@names_in(genus)))
+}
+
+// Records each name that the chains from a moved genus need.
+fn Taxonomy.record_moved_names(edit self, genus: Genus) {
+  claim @adds_names(old self, []) and @has_same_links(old self) and @has_same_disputes(old self)
+  claim @lists_changes(old self, [])
+  claim every key: Key {
+    if (old self).is_current(key) { @is_current(key) }
+  }
+
+  for key in @names_in(genus) {
+    invariant @adds_names(old self, [])
+    invariant @has_same_links(old self) and @has_same_disputes(old self)
+    invariant @lists_changes(old self, [])
+    invariant every other: Key {
+      if (old self).is_current(other) { @is_current(other) }
+    }
+
+    entry = @entry(key)
+    if entry.synonym_of is none
+        and @moved_name(Name { key, spelling: entry.spelling }) is some(moved) {
+      spec earlier = self
+      @record(moved)
+      prove earlier.knows(moved.key) or @is_moved_from(moved.key, key)
+      prove every other: Key {
+        every source: Key {
+          if earlier.is_moved_from(other, source) { @is_moved_from(other, source) }
+        }
+      }
+    }
+  }
 }
 
 // Ends a genus's move, if it has one. Returns the names whose filing may have changed.
@@ -109,15 +176,43 @@ pub fn Taxonomy.unmove(edit self, genus: Genus) -> List<Key> {
 // Returns the names in the chains of `starts`, each before its target, and fails if a chain loops.
 // It follows each link once, however many of the chains share it.
 fn Taxonomy.chains_from(self, starts: [Key]) -> List<Key> {
+  claim if succeeds {
+    every start in starts { result.has(start) }
+  } else {
+    fails :cycle and @has_loop()
+  }
+
   var targets_first = List<Key>(), seen = Set<Key>()
-  for start in starts {
+  for done, start in starts {
+    invariant every key: Key {
+      if seen.has(key) { targets_first.has(key) }
+    }
+
+    invariant every i in 0..done { seen.has(starts[i]) }
+
     var path = List<Key>(), next: Key? = start
     while next is some(key) and seen.add(key) {
+      invariant every other: Key {
+        if seen.has(other) { targets_first.has(other) or path.has(other) }
+      }
+
+      invariant every i in 0..done { seen.has(starts[i]) }
+      invariant seen.has(start) or next == start
+      invariant every other in path {
+        @knows(other)
+          and (@target_of(other) == next
+            or (@target_of(other) is some(target) and path.has(target)))
+      }
+
       path.push(key)
       next = @target(key)
     }
 
-    if next is some(key) and path.has(key) { fail Refusal.cycle }
+    if next is some(key) and path.has(key) {
+      prove @is_loop(path)
+      fail Refusal.cycle
+    }
+
     targets_first.append(path.reversed())
   }
 

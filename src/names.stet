@@ -20,8 +20,15 @@ pub fn genus_of(key: Key) -> Genus { Genus { family: key.family, name: key.genus
 // The first word of a name.
 pub data Family { key: Text, spelling: Text }
 
+pub spec fn with_first_word(spelling: Text, word: Text) -> [u8] {
+  word.bytes + spelling.bytes[spelling.bytes.find_or_end(' ')..]
+}
+
 // Returns the same genus and epithet, spelled as they are here, in another family.
 pub fn in_family(name: Name, family: Family) -> Name {
+  claim result.key == Key { family: family.key, genus: name.key.genus, epithet: name.key.epithet }
+  claim result.spelling.bytes == with_first_word(name.spelling, family.spelling)
+
   other_words = name.spelling[name.spelling.find_or_end(' ')..]
   Name { key: Key { ..name.key, family: family.key }, spelling: family.spelling + other_words }
 }

@@ -4,7 +4,7 @@ import system
 import server/saved_state
 import server/store
 import ./folders { Folder, Folders, Outcome }
-import ./names { Family, Genus, Key, Name }
+import ./names { genus_of, Family, Genus, Key, Name }
 import ./refusal { Refusal }
 import ./taxonomy { Taxonomy }
 
@@ -55,12 +55,25 @@ spec fn State.is_filed_except(self, stale: [Key]) -> Bool {
   }
 }
 
+// While a genus is moved, none of its names is accepted, and no folder is filed under it.
+pub proof fn nothing_is_filed_in_moved_genus(state: State, key: Key, id: Text) {
+  require state.is_valid() and state.taxonomy.move_of(genus_of(key)) is not none
+  claim state.taxonomy.filing_of(key)?.accepted != key
+  claim state.folders.row(id)?.filing.accepted != key
+
+  if state.taxonomy.knows(key) { taxonomy.chain_ends_at_filing(state.taxonomy, key) }
+  if state.folders.row(id) is some(folder) {
+    taxonomy.chain_ends_at_filing(state.taxonomy, folder.label)
+  }
+}
+
 // ## Curators
-// Each edit's claims say when it's refused, and what becomes of the names, the links, the disputes
-// and the folders. One that's refused as `crowded` has been made in full on the draft.
+// Each edit's claims say when it's refused, and what becomes of the names, links, moves,
+// disputes and folders. One that's refused as `crowded` has been made in full on the draft.
 
 pub fn State.add_folder(edit self, id: Str, label: Name) {
   spec before = old self
+  claim if succeeds and before.is_valid() { @is_valid() }
   claim if before.folders.row(id) is not none {
     fails :exists
   } else {
@@ -89,7 +102,14 @@ pub fn State.remove_folder(edit self, id: Str) {
 
 pub fn State.spell(edit self, name: Name) {
   spec before = old self
-  claim succeeds and @taxonomy.sets_spelling(before.taxonomy, name)
+  claim if succeeds and before.is_valid() { @is_valid() }
+  claim if not before.taxonomy.knows(name.key) and @is_crowded(name.key) {
+    fails :crowded
+  } else {
+    succeeds
+  }
+
+  claim @taxonomy.sets_spelling(before.taxonomy, name)
   claim @taxonomy.has_same_links(before.taxonomy) and @taxonomy.has_same_disputes(before.taxonomy)
   claim identical(@folders, before.folders)
 
@@ -112,31 +132,36 @@ pub fn State.spell(edit self, name: Name) {
 
 pub fn State.make_synonym(edit self, name: Name, target: Name) {
   spec before = old self
-  claim if before.is_valid() {
-    (fails :cycle) == before.taxonomy.chain_of(target.key).has(name.key)
-  }
-
+  claim if succeeds and before.is_valid() { @is_valid() }
+  claim (fails :cycle) == before.taxonomy.leads_to(target.key, name.key)
   claim if not fails :cycle {
     (if @is_crowded(name.key) { fails :crowded } else { succeeds })
       and @taxonomy.sets_link(before.taxonomy, name.key, target.key)
   }
 
-  claim @taxonomy.adds_names(before.taxonomy, [name, target])
+  claim if before.is_valid() and not fails :cycle {
+    @taxonomy.adds_names(before.taxonomy, [name, target])
+  }
+
   claim @taxonomy.has_same_disputes(before.taxonomy)
   claim @folders.differs_only_in_filing(before.folders)
 
   @taxonomy.record(target)
-  proof if before.is_valid() {
-    taxonomy.same_links_same_chain(before.taxonomy, @taxonomy, target.key)
-  }
-
   @refile(@taxonomy.link(name, target.key))
   @check_quotas(name.key)
 }
 
 pub fn State.accept(edit self, key: Key) {
   spec before = old self
-  claim succeeds == before.taxonomy.knows(key)
+  claim if succeeds and before.is_valid() { @is_valid() }
+  claim if not before.taxonomy.knows(key) {
+    fails :missing
+  } else if before.taxonomy.move_of(genus_of(key)) is not none {
+    fails :moved
+  } else {
+    succeeds
+  }
+
   claim if succeeds { @taxonomy.sets_link(before.taxonomy, key, none) }
   claim @taxonomy.has_same_names(before.taxonomy) and @taxonomy.has_same_disputes(before.taxonomy)
   claim @folders.differs_only_in_filing(before.folders)
@@ -171,6 +196,7 @@ pub fn State.settle(edit self, key: Key) {
 
 pub fn State.set_genus_disputed(edit self, genus: Genus, is_disputed: Bool) {
   spec before = old self
+  claim if succeeds and before.is_valid() { @is_valid() }
   claim if before.taxonomy.knows_genus(genus) { succeeds } else { fails :missing }
   claim if succeeds {
     @taxonomy.sets_genus_dispute(before.taxonomy, genus, is_disputed)
@@ -185,19 +211,38 @@ pub fn State.set_genus_disputed(edit self, genus: Genus, is_disputed: Bool) {
 
 pub fn State.move_genus(edit self, genus: Genus, family: Family) {
   spec before = old self
-  claim (fails :missing) == not before.taxonomy.knows_genus(genus)
-  claim if succeeds { @taxonomy.sets_move(before.taxonomy, genus, family) }
+  claim if succeeds and before.is_valid() { @is_valid() }
+  claim if not before.taxonomy.knows_genus(genus) {
+    fails :missing
+  } else if before.taxonomy.leads_back(genus, family) {
+    fails :cycle
+  } else {
+    @taxonomy.sets_move(before.taxonomy, genus, family)
+      and @taxonomy.adds_names(before.taxonomy, [])
+      and if before.is_valid() {
+        if @taxonomy.has_loop() {
+          fails :cycle
+        } else if @crowds_genus(genus) {
+          fails :crowded
+        } else {
+          succeeds
+        }
+      }
+  }
+
   claim @taxonomy.has_same_disputes(before.taxonomy)
   claim @folders.differs_only_in_filing(before.folders)
 
   if not @taxonomy.has_genus(genus) { fail Refusal.missing }
   @refile(@taxonomy.move_genus(genus, family))
-  for key in @taxonomy.names_in(genus) { @check_quotas(key) }
+  proof if before.is_valid() { taxonomy.valid_has_no_loop(@taxonomy) }
+  @check_genus_quotas(genus)
 }
 
 // This only splits groups, so it can't pass a quota.
 pub fn State.unmove(edit self, genus: Genus) {
   spec before = old self
+  claim if succeeds and before.is_valid() { @is_valid() }
   claim if before.taxonomy.knows_genus(genus) { succeeds } else { fails :missing }
   claim if succeeds { @taxonomy.sets_move(before.taxonomy, genus, none) }
   claim @taxonomy.has_same_names(before.taxonomy) and @taxonomy.has_same_disputes(before.taxonomy)
@@ -229,6 +274,22 @@ fn State.check_quotas(self, key: Key) {
   accepted = @taxonomy.entry(key).filing.accepted
   if @taxonomy.count_under(accepted) > max_names_per_accepted_name { fail Refusal.crowded }
   if @folders.count_under(accepted) > max_folders_per_accepted_name { fail Refusal.crowded }
+}
+
+// A move only adds to the groups that its genus's names are now filed in.
+spec fn State.crowds_genus(self, genus: Genus) -> Bool {
+  any key: Key { genus_of(key) == genus and @is_crowded(key) }
+}
+
+fn State.check_genus_quotas(self, genus: Genus) {
+  claim if @crowds_genus(genus) { fails :crowded } else { succeeds }
+
+  keys = @taxonomy.names_in(genus)
+  for done, key in keys {
+    invariant every i in 0..done { not @is_crowded(keys[i]) }
+
+    @check_quotas(key)
+  }
 }
 
 // ## Stations

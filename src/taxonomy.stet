@@ -101,22 +101,74 @@ pub fn Taxonomy.chain(self, key: Key) -> List<Key> {
 pub fn Taxonomy.record(edit self, name: Name) {
   claim @knows(name.key) and @has_same_links(old self) and @has_same_disputes(old self)
   claim @adds_names(old self, [name])
+  claim if (old self).knows(name.key) { @has_same_names(old self) }
   claim every key: Key {
     if (old self).knows(key) { @filing_of(key) == (old self).filing_of(key) }
   }
 
-  claim if old @is_valid() { @is_valid() }
+  claim every key: Key {
+    if (old self).is_current(key) { @is_current(key) }
+  }
+
+  claim every chain: List<Key> {
+    if @is_chain_of(name.key, chain) {
+      every key: Key {
+        if @knows(key) and not (old self).knows(key) { chain.has(key) }
+      }
+    }
+  }
+
+  // A name's filing follows from its target's, so the end of the chain goes in first.
+  unknown = @unknown_chain(name)
+  for at, found in reverse unknown {
+    invariant @has_same_links(old self) and @has_same_disputes(old self)
+    invariant every i in at..unknown.size { @spelling_of(unknown[i].key) == unknown[i].spelling }
+    invariant every key: Key {
+      if (old self).knows(key) {
+        @entries.row(key) == (old self).entries.row(key)
+      } else if @knows(key) {
+        any i in at..unknown.size { unknown[i].key == key }
+      }
+    }
+
+    invariant every key: Key {
+      if (old self).is_current(key) { @is_current(key) }
+    }
+
+    @entries.insert(found.key, @refreshed_entry(found.key, new_entry(found)))
+  }
+
+  prove every i in 1..unknown.size { @is_moved_from(unknown[i].key, unknown[i - 1].key) }
+  prove every chain: List<Key> {
+    if @is_chain_of(name.key, chain) {
+      every i in 0..unknown.size { i < chain.size and chain[i] == unknown[i].key }
+    }
+  }
+}
+
+// Returns the names in a chain up to the first that's known, as they should be spelled.
+fn Taxonomy.unknown_chain(self, name: Name) -> List<Name> {
+  claim if @knows(name.key) { result.size == 0 } else { result.size > 0 and result[0] == name }
+  claim every found in result { not @knows(found.key) }
+  claim every i in 1..result.size { @moves_name(result[i - 1], result[i]) }
 
   var unknown = List<Name>(), next: Name? = name
   while next is some(found) and not @has(found.key) {
+    invariant if unknown.size == 0 {
+      next == name
+    } else {
+      unknown[0] == name
+        and (next is none or next is some(last) and @moves_name(unknown[unknown.size - 1], last))
+    }
+
+    invariant every earlier in unknown { not @knows(earlier.key) }
+    invariant every i in 1..unknown.size { @moves_name(unknown[i - 1], unknown[i]) }
+
     unknown.push(found)
     next = @moved_name(found)
   }
 
-  // A name's filing follows from its target's, so the end of the chain goes in first.
-  for found in reverse unknown {
-    @entries.insert(found.key, @refreshed_entry(found.key, new_entry(found)))
-  }
+  unknown
 }
 
 // Records a name if it's new, and shows it from now on as it's spelled here. Links and folders
@@ -133,15 +185,29 @@ pub fn Taxonomy.spell(edit self, name: Name) {
 // Makes a name a synonym of a known one. Returns the names whose filing may have changed.
 pub fn Taxonomy.link(edit self, name: Name, target: Key) -> List<Key> {
   // **Loops.** A link is refused exactly when it would make one.
-  claim if old @is_valid() { fails == (old self).chain_of(target).has(name.key) }
+  claim fails == (old self).leads_to(target, name.key)
 
   claim if succeeds { @sets_link(old self, name.key, target) } else { fails :cycle }
-  claim if succeeds { @adds_names(old self, [name]) }
+  claim if succeeds {
+    every key: Key {
+      @spelling_of(key)
+        == ((old self).spelling_of(key)
+          else if key == name.key { some(name.spelling) } else { none })
+    }
+  }
+
   claim @has_same_disputes(old self)
   claim if old @is_valid() { @is_valid() }
   claim if succeeds { @lists_changes(old self, result) }
 
-  if @chain(target).has(name.key) { fail Refusal.cycle }
+  chain = @chain(target)
+  prove every other: List<Key> {
+    if @is_chain_of(target, other) { other == chain }
+  } by {
+    one_chain(self, target, other, chain)
+  }
+
+  if chain.has(name.key) { fail Refusal.cycle }
 
   // A new name doesn't go through `record`, since its chain won't follow its genus's move.
   entry = @entries.get(name.key) else new_entry(name)
