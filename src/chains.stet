@@ -238,6 +238,7 @@ proof fn one_route(taxonomy: Taxonomy, genus: Genus, first: [Genus], second: [Ge
   prove every i in 0..min(first.size, second.size) { first[i] == second[i] }
 }
 
+// Each link leads to a smaller depth, so a chain can't stay among a loop's names.
 pub proof fn valid_has_no_loop(taxonomy: Taxonomy) {
   require taxonomy.is_valid()
   claim not taxonomy.has_loop()

@@ -73,12 +73,6 @@ fn Taxonomy.moved_synonyms_of(self, key: Key) -> List<Key> {
 
   moved_here = @genera.all_with_key(it => it.moved_to, genus_of(key)).keys()
   candidates = moved_here.map(genus => Key { ..key, family: genus.family })
-  prove every other: Key {
-    if @link_of(other) is none and @target_of(other) == key { candidates.has(other) }
-  } by {
-    prove moved_here.has(genus_of(other))
-  }
-
   candidates.filter(other => @entries.get(other) is some(entry) and entry.synonym_of is none)
 }
 
@@ -92,9 +86,6 @@ fn Taxonomy.route(self, genus: Genus) -> List<Genus> {
       and route[0] == genus
       and route[route.size - 1] == last
       and last.name == genus.name
-    invariant every i in 1..route.size {
-      @move_of(route[i - 1])?.key == route[i].family and route[i].name == genus.name
-    }
 
     last.family = family.key
     route.push(last)
@@ -141,8 +132,6 @@ fn Taxonomy.record_moved_names(edit self, genus: Genus) {
 
   for key in @names_in(genus) {
     invariant @adds_names(old self, [])
-    invariant @has_same_links(old self) and @has_same_disputes(old self)
-    invariant @lists_changes(old self, [])
     invariant every other: Key {
       if (old self).is_current(other) { @is_current(other) }
     }

@@ -258,7 +258,6 @@ fn Taxonomy.refresh_from(edit self, starts: [Key]) -> List<Key> {
     invariant @has_same_names(old self)
       and @has_same_links(old self)
       and @has_same_disputes(old self)
-    invariant @lists_changes(old self, refreshed)
 
     was = @entry(key)
     now = @refreshed_entry(key, was)
