@@ -65,6 +65,8 @@ A name is *known* once `ADD`, `SYNONYM` or `NAME` has recorded it, or a move has
 
 Accents count, and an `x` that's joined to its word is a letter. So if `Isoetes` and `Isoëtes` are both in use, or `xpiperita` and `×piperita`, they're two names. A dispute about one doesn't hold the other's folders until a curator makes the other a synonym of it.
 
+A move gets `ERR cycle` if it leads back to its own family, directly or through other moves, or would make any name's chain loop. A genus can be any size, but an edit to one is saved as a single change, and every client waits for it. That takes under a second for 5,000 names and 20,000 folders, and more time and memory in proportion.
+
 A listing is `OK n` and then n lines. A change is confirmed only once it's on disk. A refused request changes nothing, and gets `ERR` and a word that src/refusal.stet explains.
 
 The server closes the connection after a failed sign-in, and after `ERR unknown`, `ERR long` (the line is too long), `ERR full` (there are too many clients) or `ERR down` (a change couldn't be saved). After `ERR down` or no reply, the change may or may not have happened, and it's safe to send the request again. If it had happened, `ADD` then gets `ERR exists`, and `REMOVE` gets `ERR missing`.
@@ -76,21 +78,24 @@ These hold after any series of changes, for the calls that return, and take the 
 - Once a folder has a station, it never gets another, and it's never removed.
 - A folder only goes from waiting to out to reported. Its label is always the same name, though `NAME` may respell it, and its report never changes.
 - The only folder that can leave the queue for a station is the first in it, which is never one that's held back.
-- Following synonyms from any name ends at an accepted name.
+- Following synonyms and moves from any known name ends at an accepted name.
+- While a genus is moved, none of its names is accepted, and no folder is filed under it.
 
 The first three are also checked before each change is saved.
 
 **Of a station's requests:**
-- The folder that's chosen for a station has no disputed name in its chain.
+- The folder that's chosen for a station has no name in its chain that's disputed, or is in a disputed genus.
 - Once its turn has come, if the station has a folder to report that no dispute holds back, it gets one of those. Otherwise, if any waiting folder is free of disputes, it gets the first of them by accepted family, genus and epithet, and then by id.
 - A report is accepted exactly when the folder is out with that station, or it repeats that station's report.
-- Neither changes any other folder, or any name.
+- Neither changes any other folder, or any name or genus.
 
 **Of a curator's edits:**
-- One that's accepted adds or removes that folder, or sets that spelling, link or dispute. Only `ADD`, `SYNONYM` and `NAME` record a name that's new. Every other name, spelling, link and dispute stays as it was, and so does every other folder's label, station and report.
+- One that's accepted adds or removes that folder, or sets that spelling, link, move or dispute. Every other spelling, link, move and dispute stays as it was, and so does every other folder's label, station and report.
+- Only `ADD`, `SYNONYM`, `NAME` and `MOVE` record a name. It's either one that was typed, or one that a move leads a chain to, spelled from the move and the old name.
 - `NAME` changes no folder at all, nor where one sorts or whether a dispute holds it back.
-- `ADD` is refused exactly when its id is taken or its group would be over a quota, and `SYNONYM` exactly when it would make a loop or its group would be over a quota.
-- `REMOVE` is accepted exactly when the folder is there and hasn't been handed out, `ACCEPT`, `DISPUTE` and `SETTLE` exactly when the name is known, and `NAME` always.
+- `ADD` is refused exactly when its id is taken or its group would be over a quota, `SYNONYM` exactly when it would make a loop or its group would be over a quota, and `NAME` exactly when the name is new and its group would be over a quota.
+- `MOVE` is refused exactly when the genus isn't known, the moves would lead back to it, a chain would loop, or the group of one of its names would be over a quota.
+- `REMOVE` is accepted exactly when the folder is there and hasn't been handed out, `ACCEPT` exactly when the name is known and its genus isn't moved, and `DISPUTE`, `SETTLE` and `UNMOVE` exactly when the name or genus is known.
 
 **Of a client that has signed in:**
 - Only a curator can make those edits. Only a station can take or report a folder, and only under its own name.
@@ -98,10 +103,10 @@ The first three are also checked before each change is saved.
 
 ## What's only tested
 The proofs about edits and folders start from a request that has been parsed, with each name reduced to its key. They end with the edited draft, before the store saves it or a reply is worded. So these are only tested:
-- Reading a line, calling the right edit for it, and each reply, including those to `CHAIN`, `FOLDER`, `LIST` and `COUNT`. src/model.tests compares them with a plain model, and src/main.tests does that for the whole server, across restarts.
+- Reading a line, calling the right edit for it, and each reply, including those to `CHAIN`, `GENUS`, `FOLDER`, `LIST` and `COUNT`. src/model.tests compares them with a plain model, and src/main.tests does that for the whole server, across restarts.
 - Ignoring case and hybrid signs, on generated names and on every letter in Unicode that has a case.
 - That a refused edit's draft is discarded, and that a saved change survives crashes and disk faults.
-- That a name which an earlier version recorded by `DISPUTE` alone is still known and disputed.
+- That a name which an earlier version recorded by `DISPUTE` alone is still known and disputed, and that data from before genera gives the same answers.
 - Sign-in, one connection for each station, and that no token is sent back, logged or saved.
 - That stations get their turns in the order that they asked, and that none is left waiting or told `NONE` while there's a folder for it.
-- That an edit to the largest group that the quotas allow fits in one change, which test/run.py tries on the built server.
+- That a large edit can be saved as one change. On the built server, test/run.py tries the largest group that the quotas allow, test/genera.py a genus of 60,000 folders, and slow/huge_genus.py one of 400,000.
