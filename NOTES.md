@@ -1,23 +1,28 @@
 # Notes
 
 ## Open questions
-None.
+1. Should a repaired folder be able to go to another station? The ticket for `REPAIRED` sends it out "in its place in the usual order", which could mean to whichever station asks next. But SPEC.md says that no folder goes to two stations, and the ticket doesn't lift that. So it only goes back to the station that reported the damage, and the others pass over it. If that station is retired, the folder stays `waiting` until one signs in under the same name.
 
 ## Rules that must always hold
-1. No folder goes to two stations.
+1. No folder goes to two stations, even after a repair.
 2. Following synonyms and moves from any name ends at one accepted name. An edit that would make a loop is refused.
 3. No station is given a folder whose chain passes through a disputed name or genus, however that name has been respelled. Closing the last such dispute lets the folder go.
-4. The folder that leaves the queue is the first by accepted family, genus and epithet, whatever their case or hybrid signs.
+4. The folder that leaves the queue is the first by accepted family, genus and epithet, whatever their case or hybrid signs. Only another station's repaired folders are passed over, to keep rule 1.
 5. Nothing that the server has confirmed is lost, even if a station drops or the power fails.
-6. A folder keeps its label, and only goes from waiting to out to reported. A report can be repeated, but not changed. Respelling a name isn't a change of label.
+6. A folder keeps its label, and only goes from waiting to out to reported, or from damaged to waiting when it's repaired. A report can be repeated, but not changed, and a repair is the one way in which it stops being final. Respelling a name isn't a change of label.
 7. Only a curator edits the herbarium, and a station takes and reports folders only under its own name.
 8. `DISPUTE` gets `OK` exactly when the name or genus is already known, and it never records a name.
 9. `NAME` changes nothing but how that one name is spelled, and that it and the rest of its chain are known. No other command changes a name's spelling.
 10. While a genus is moved, none of its names is accepted, whenever it was recorded. So no folder is filed under it.
 11. `SETTLE`, `UNMOVE` and a dispute about one name are never refused for their size.
+12. A folder that has been reported as imaged stays imaged, and is never handed out again.
+13. A damaged folder stays damaged until a curator sends `REPAIRED` for it, and keeps its id and label through the repair.
 
 ## Other rules
-- A folder never goes to a second station, even if the first one breaks down or the folder is repaired. It stays with its station through any disconnect, and a repaired one has to be added under a new id.
+- A folder never goes to a second station, even if the first one breaks down or the folder is repaired. It stays with its station through any disconnect.
+- A repaired folder takes its place among the waiting folders that its station can get, by its accepted name as that then stands, and a dispute holds it back as usual. A folder can be damaged and repaired any number of times.
+- Until a repaired folder is handed out again, a report changes nothing, and gets the reply that it got while the folder was damaged. `REMOVE` of it gets `ERR taken`, since it has been handed out.
+- `REPAIRED` of a folder whose status isn't `damaged` gets `ERR undamaged`, even if it has just been repaired.
 - A report counts even if a dispute opened after the folder was handed out. But the folder isn't sent to its station again until the dispute is closed.
 - Folders with the same accepted name go out in order of id, compared byte by byte.
 - A folder's id is 1 to 64 ASCII letters, digits or any of `-_./:`, and its case counts.
@@ -39,7 +44,7 @@ None.
 - An accepted name can have 10,000 names under it, counting itself, and 25,000 folders, counting those that are done. An edit that would pass either gets `ERR crowded`. That includes `MOVE`, and `NAME` of a new name in a moved genus. A move that would also make a loop gets `ERR cycle`.
 - A genus has no quota of its own, so only the machine's memory and disk limit an edit to one.
 - `GENUS` shows a move to a family that's spelled `-` just as it shows no move.
-- Stations are served in the order that they asked: one gets a new folder only when each station ahead of it has one. One that disconnects, or closes its sending side while it waits, loses its place.
-- A station whose time has run out stays in line for as long as the queue has folders. So `NEXT 0` may wait for the stations ahead to take theirs.
+- Stations are served in the order that they asked: one gets a new folder only when each station ahead of it has one. It doesn't wait for them if its next folder is a repaired one, which they can't have. One that disconnects, or closes its sending side while it waits, loses its place.
+- A station whose time has run out stays in line for as long as the queue has folders that it can get. So `NEXT 0` may wait for the stations ahead to take theirs.
 - A station has one connection at a time, and a second gets `ERR busy`. A connection that dies without closing keeps its seat and its place in line for a few minutes.
 - A station has one unreported folder at a time, apart from any that a dispute held back while it was out. It gets those again, ahead of the queue, once they're released. If it then has several to report, they come in order of id.
