@@ -11,6 +11,7 @@ pub fn apply(edit state: State, change: Edit) {
   match change {
     :add(id, label) => state.add_folder(id, label)
     :remove(id) => state.remove_folder(id)
+    :repair(id) => state.repair_folder(id)
     :name(name) => state.spell(name)
     :synonym(name, target) => state.make_synonym(name, target)
     :accept(name) => state.accept(name)

@@ -1,4 +1,4 @@
-import ./samples { request, state_after }
+import ./samples { request, state_after, station_request }
 
 fn asters() -> State {
   state_after([
@@ -264,6 +264,41 @@ test "a folder can be removed only until it's handed out" {
   expect request(edit state, "REMOVE waiting") == "OK"
   expect request(edit state, "FOLDER waiting") == "ERR missing"
   expect request(edit state, "COUNT") == "OK waiting=0 held=1 out=1 imaged=1 damaged=1"
+}
+
+test "only a damaged folder can be repaired, and it then waits with its station and its label" {
+  var state = one_of_each()
+  for id in ["waiting", "held", "out", "imaged"] {
+    expect request(edit state, "REPAIRED {id}") == "ERR undamaged"
+  }
+
+  expect request(edit state, "REPAIRED damaged") == "OK"
+  for (line, reply) in [
+    ("REPAIRED damaged", "ERR undamaged"),
+    ("REMOVE damaged", "ERR taken"),
+    ("ADD damaged Z z z", "ERR exists"),
+    ("LIST waiting", "OK 2\ndamaged waiting s2 B b b = B b b\nwaiting waiting - D d d = D d d"),
+    ("LIST damaged", "OK 0"),
+    ("DISPUTE B b b", "OK"),
+    ("FOLDER damaged", "OK damaged held s2 B b b = B b b"),
+    ("COUNT", "OK waiting=1 held=2 out=1 imaged=1 damaged=0"),
+  ] {
+    expect request(edit state, line) == reply
+  }
+}
+
+test "a report on a repaired folder gets the reply that it got before, and changes nothing" {
+  (station, line, reply) = each(
+    ("s2", "DAMAGED damaged", "OK"),
+    ("s2", "IMAGED damaged", "ERR reported"),
+    ("s1", "DAMAGED damaged", "ERR unsent"),
+    ("s1", "IMAGED damaged", "ERR unsent"),
+  )
+  var state = one_of_each()
+  expect station_request(edit state, station, line) == reply
+  expect request(edit state, "REPAIRED damaged") == "OK"
+  expect station_request(edit state, station, line) == reply
+  expect request(edit state, "FOLDER damaged") == "OK damaged waiting s2 B b b = B b b"
 }
 
 test "a list comes a hundred folders at a time" {

@@ -15,7 +15,11 @@ fn is_id_byte(byte: u8) -> Bool {
 
 pub type Outcome = imaged | damaged
 
-pub type Stage = waiting | out(station: Text) | finished(station: Text, outcome: Outcome)
+pub type Stage =
+  | waiting
+  | out(station: Text)
+  | finished(station: Text, outcome: Outcome)
+  | repaired(station: Text)  // It's waiting again, but only for the station that found it damaged.
 
 pub data Folder {
   label: Key,      // The name that's written on it.
@@ -25,11 +29,11 @@ pub data Folder {
 
 pub fn Folder.station(self) -> Text? {
   claim (result is none) == (@stage is :waiting)
-  claim if @stage is :out(holder) | :finished(holder, _) { result == holder }
+  claim if @stage is :out(holder) | :finished(holder, _) | :repaired(holder) { result == holder }
 
   match @stage {
     :waiting => none
-    :out(station) | :finished(station, _) => station
+    :out(station) | :finished(station, _) | :repaired(station) => station
   }
 }
 
@@ -44,7 +48,7 @@ pub type Status = waiting | held | out | imaged | damaged
 
 pub fn Folder.status(self) -> Status {
   match @stage {
-    :waiting => if @filing.is_held { :held } else { :waiting }
+    :waiting | :repaired(_) => if @filing.is_held { :held } else { :waiting }
     :out(_) => :out
     :finished(_, :imaged) => :imaged
     :finished(_, :damaged) => :damaged
@@ -68,7 +72,7 @@ FolderIndexes is store.Indexes<Text, Folder> {
     match folder.stage {
       :waiting => @queue.add(folder.filing.accepted)
       :out(station) => @unreported.add(station)
-      :finished(_, _) => {}
+      :finished(_, _) | :repaired(_) => {}
     }
   }
 }
@@ -98,12 +102,14 @@ fn keeps_label(was: Folder?, now: Folder?) -> Bool {
   was is none or now is none or now?.label == was?.label
 }
 
-// A folder stays at its stage or goes on to the next. A report is final.
+// A folder stays at its stage or goes on to the next. A report is final, unless it's of damage that
+// has been repaired.
 fn moves_forward(was: Folder?, now: Folder?) -> Bool {
   match (was?.stage, now?.stage) {
     (none, some(:waiting))
       | (some(:waiting), none | some(:out(_)))
-      | (some(:out(_)), some(:finished(_, _))) => true
+      | (some(:out(_)), some(:finished(_, _)))
+      | (some(:finished(_, :damaged)), some(:repaired(_))) => true
     (old_stage, new_stage) => old_stage == new_stage
   }
 }
@@ -158,6 +164,12 @@ pub fn Folders.add(edit self, id: Str, label: Key, filing: Filing) {
 pub fn Folders.remove(edit self, id: Str) {
   if @folder(id).stage is not :waiting { fail Refusal.taken }
   @rows.remove(id)
+}
+
+pub fn Folders.repair(edit self, id: Str) {
+  folder = @folder(id)
+  :finished(station, :damaged) = folder.stage else fail Refusal.undamaged
+  @rows.put(id, Folder { ..folder, stage: :repaired(station) })
 }
 
 pub fn Folders.refile(edit self, label: Key, filing: Filing) {
@@ -232,10 +244,15 @@ pub fn Folders.first_in_queue(self) -> Text? {
   @rows.all_with_key(it => it.queue, first.filing.accepted).limit(1).keys().first()
 }
 
-// A report may be repeated, in case its reply was lost.
+// A report may be repeated, in case its reply was lost. That mustn't undo a repair.
 pub fn Folders.report(edit self, id: Str, station: Str, outcome: Outcome) {
   folder = @folder(id)
   if folder.station() != station { fail Refusal.unsent }
+  if folder.stage is :repaired(_) {
+    if outcome is not :damaged { fail Refusal.reported }
+    return
+  }
+
   if folder.stage is :finished(_, earlier) and earlier != outcome { fail Refusal.reported }
   @rows.put(id, Folder { ..folder, stage: :finished(station, outcome) })
 }

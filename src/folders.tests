@@ -2,11 +2,13 @@
 
 fn rose(epithet: Str) -> Key { Key { family: "rosaceae", genus: "rosa", epithet } }
 
-// Each folder's id says where it is. Station s1 has the first two.
+// Each folder's id says where it is. Station s1 has the first four.
 fn sample_folders() -> Folders {
   var folders = Folders.new()
   for (id, epithet) in [
     ("done", "b"),
+    ("damaged", "ba"),
+    ("repaired", "bb"),
     ("out", "c"),
     ("first", "d"),
     ("second", "e"),
@@ -17,7 +19,13 @@ fn sample_folders() -> Folders {
 
   expect folders.hand_out("s1") == "done"
   folders.report("done", "s1", :imaged)
+  for id in ["damaged", "repaired"] {
+    expect folders.hand_out("s1") == id
+    folders.report(id, "s1", :damaged)
+  }
+
   expect folders.hand_out("s1") == "out"
+  folders.repair("repaired")
   folders
 }
 
@@ -60,8 +68,16 @@ test "a report can be repeated, but not changed or taken back" {
   expect broken_rules(folders => folders.rows.remove("done")) == "stations forward"
 }
 
+test "only a damaged folder can be repaired, and it stays with its station" {
+  expect broken_rules(folders => folders.repair("damaged")) == ""
+  expect broken_by_move(each("done", "out"), :repaired("s1")) == "forward"
+  expect broken_by_move("damaged", :repaired("s2")) == "stations"
+  expect broken_by_move("damaged", :out("s1")) == "forward"
+  expect broken_by_move(each("damaged", "repaired"), :waiting) == "stations forward"
+}
+
 test "a folder can be refiled, but not relabeled" {
-  id = each("done", "out", "first", "held")
+  id = each("done", "repaired", "out", "first", "held")
   filing = Filing { accepted: rose("z"), is_held: true }
   expect broken_rules(folders => folders.refile(folders.folder(id).label, filing)) == ""
   expect broken_rules(folders => {

@@ -17,6 +17,7 @@ import ./waiting { Line }
 claim never uses saved_state.Database.change except [talk.respond]
 claim never uses State.add_folder except [commands.apply]
 claim never uses State.remove_folder except [commands.apply]
+claim never uses State.repair_folder except [commands.apply]
 claim never uses State.spell except [commands.apply]
 claim never uses State.make_synonym except [commands.apply]
 claim never uses State.accept except [commands.apply]

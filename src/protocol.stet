@@ -13,6 +13,7 @@ pub type Request =
 pub type Edit =
   | add(id: FolderId, label: Name)
   | remove(FolderId)
+  | repair(FolderId)
   | name(Name)
   | synonym(name: Name, target: Name)
   | accept(Key)
@@ -48,6 +49,7 @@ pub fn parse(line: [u8]) -> Request {
       :edit_herbarium(:add(parse_id(id), parse_name(arguments[1..])))
     }
     "REMOVE" => :edit_herbarium(:remove(parse_only_id(arguments)))
+    "REPAIRED" => :edit_herbarium(:repair(parse_only_id(arguments)))
     "NAME" => :edit_herbarium(:name(parse_name(arguments)))
     "SYNONYM" => {
       at = arguments.find("=") else fail Refusal.bad

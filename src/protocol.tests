@@ -1,7 +1,7 @@
 const vocabulary: List<Text> = [
   "ADD", "REMOVE", "SYNONYM", "ACCEPT", "DISPUTE", "SETTLE", "CHAIN", "FOLDER", "LIST", "COUNT",
   "NEXT", "IMAGED", "DAMAGED", "NAME", "=", "x", "×", "Rosa", "held", "0", "99999999999999999999",
-  "MOVE", "UNMOVE", "GENUS",
+  "MOVE", "UNMOVE", "GENUS", "REPAIRED",
 ]
 
 test "any line is parsed or refused" (command: u8, words: [u8], tail: [u8]) {

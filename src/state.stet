@@ -33,7 +33,7 @@ pub fn State.new() -> State { State {} }
 pub State is saved_state.Stored {
   fn rules(before: State, after: State, edit tx: saved_state.Tx) {
     kept_folders = tx.keeps_rule(
-      "a folder goes to one station, in its turn, and keeps its label and its report",
+      "a folder goes to one station, in its turn, and keeps its label, and its report until a repair",
       after.folders.keeps_rules(before.folders),
     )
     proved require kept_folders
@@ -99,6 +99,8 @@ pub fn State.remove_folder(edit self, id: Str) {
 
   @folders.remove(id)
 }
+
+pub fn State.repair_folder(edit self, id: Str) { @folders.repair(id) }
 
 pub fn State.spell(edit self, name: Name) {
   spec before = old self
@@ -369,14 +371,16 @@ pub fn State.hand_out(edit self, station: Str) -> Text? {
 
 pub fn State.report(edit self, id: Str, station: Str, outcome: Outcome) {
   spec before = old self
+  spec is_repaired = before.folders.row(id)?.stage == some(:repaired(station))
 
   // A report is accepted exactly when the folder is out with that station, or it's a repeat.
   claim succeeds
     == (before.folders.row(id)?.stage == some(:out(station))
-      or before.folders.row(id)?.stage == some(:finished(station, outcome)))
+      or before.folders.row(id)?.stage == some(:finished(station, outcome))
+      or (is_repaired and outcome is :damaged))
 
   claim identical(@taxonomy, before.taxonomy)
-  claim if succeeds {
+  claim if succeeds and not is_repaired {
     @folders.row(id)?.stage == some(:finished(station, outcome))
       and @folders.differs_only_in_stage_of(before.folders, id)
   } else {
