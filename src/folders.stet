@@ -59,8 +59,9 @@ data FolderIndexes {
   status: store.Index<Text>,
   label: store.Index<Key>,
   accepted: store.Index<Key>,
-  queue: store.Index<Key>,        // The folders that can be handed out, by accepted name.
-  unreported: store.Index<Text>,  // The folders that each station still has to photograph.
+  queue: store.Index<Key>,             // The folders that any station can get, by accepted name.
+  repaired: store.Index<(Text, Key)>,  // Those that only one can, by station and accepted name.
+  unreported: store.Index<Text>,       // The folders that each station still has to photograph.
 }
 
 FolderIndexes is store.Indexes<Text, Folder> {
@@ -72,7 +73,8 @@ FolderIndexes is store.Indexes<Text, Folder> {
     match folder.stage {
       :waiting => @queue.add(folder.filing.accepted)
       :out(station) => @unreported.add(station)
-      :finished(_, _) | :repaired(_) => {}
+      :finished(_, _) => {}
+      :repaired(station) => @repaired.add((station, folder.filing.accepted))
     }
   }
 }
@@ -109,14 +111,17 @@ fn moves_forward(was: Folder?, now: Folder?) -> Bool {
     (none, some(:waiting))
       | (some(:waiting), none | some(:out(_)))
       | (some(:out(_)), some(:finished(_, _)))
-      | (some(:finished(_, :damaged)), some(:repaired(_))) => true
+      | (some(:finished(_, :damaged)), some(:repaired(_)))
+      | (some(:repaired(_)), some(:out(_))) => true
     (old_stage, new_stage) => old_stage == new_stage
   }
 }
 
-// Only the folder that was first in the queue gets a station.
+// A folder that leaves the queue was the first of those that its station could get.
 fn follows_queue(before: Folders, id: Str, was: Folder?, now: Folder?) -> Bool {
-  was?.station() is not none or now?.station() is none or before.first_in_queue() == id
+  station = now?.station() else return true
+  was_in_queue = was?.stage is none | some(:waiting | :repaired(_))
+  not was_in_queue or now?.stage == was?.stage or before.first_for(station) == id
 }
 
 pub spec fn Folders.row(self, id: Text) -> Folder? { @rows.row(id) }
@@ -208,7 +213,7 @@ pub spec fn Folders.differs_only_in_filing(self, before: Folders) -> Bool {
 // folder back, the station gets others meanwhile.
 pub fn Folders.hand_out(edit self, station: Str) -> Text? {
   if @first_unreported(station) is some(id) { return id }
-  id = try @first_in_queue()
+  id = try @first_for(station)
   _ = @rows.update(id, folder => { folder.stage = :out(station) })
   id
 }
@@ -227,6 +232,24 @@ fn Folders.first_unreported(self, station: Str) -> Text? {
   }
 
   @rows.all_with_key(it => it.unreported, station).limit(1).keys().first()
+}
+
+// Returns the first of the waiting folders that a station can get, which leaves out the repaired
+// ones of other stations.
+pub fn Folders.first_for(self, station: Str) -> Text? {
+  repaired = @first_repaired(station) else return @first_in_queue()
+  queued = @first_in_queue() else return repaired
+  if @sort_key(repaired) < @sort_key(queued) { repaired } else { queued }
+}
+
+fn Folders.sort_key(self, id: Text) -> (Key, Text) {
+  folder = @rows.get(id) else panic("the id came from an index")
+  (folder.filing.accepted, id)
+}
+
+fn Folders.first_repaired(self, station: Str) -> Text? {
+  first = try @rows.all_by(it => it.repaired).under(station).limit(1).values().first()
+  @rows.all_with_key(it => it.repaired, (station, first.filing.accepted)).limit(1).keys().first()
 }
 
 pub fn Folders.first_in_queue(self) -> Text? {

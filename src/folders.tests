@@ -91,6 +91,13 @@ test "only the first folder in the queue can leave it, and it can't skip being o
   expect broken_by_move("first", :finished("s2", :imaged)) == "forward"
 }
 
+test "a repaired folder only leaves the queue for its own station, in its turn" {
+  expect broken_by_move("repaired", :out("s1")) == ""
+  expect broken_by_move("repaired", :out("s2")) == "stations queue"
+  expect broken_by_move("repaired", :finished("s1", each(Outcome.all))) == "forward"
+  expect broken_by_move("first", :out("s1")) == "queue"
+}
+
 test "a folder can only be added as a waiting one" {
   (stage, broken) = each<(Stage, Text)>((:waiting, ""), (:out("s2"), "forward queue"))
   expect broken_rules(folders => {

@@ -146,3 +146,52 @@ test "a genus's dispute and a name's are settled separately" {
   expect request(edit state, "SETTLE {second}") == "OK"
   expect image_all(edit state) == ["a", "b"]
 }
+
+// ## Repairs
+
+fn damage(edit state: State, station: Str, id: Str) {
+  expect state.hand_out(station) == id
+  state.report(id, station, :damaged)
+}
+
+test "a repaired folder goes out in its place, by accepted name and then by id" {
+  var state = state_after(["ADD F2 Poaceae Poa annua"])
+  damage(edit state, "s1", "F2")
+  for line in [
+    "ADD F1 Poaceae Poa annua",
+    "ADD F3 Poaceae Poa annua",
+    "ADD F4 Betulaceae Betula nana",
+    "ADD F5 Rosaceae Rosa canina",
+    "REPAIRED F2",
+  ] {
+    expect request(edit state, line) == "OK"
+  }
+
+  expect image_all(edit state) == ["F4", "F1", "F2", "F3", "F5"]
+}
+
+test "several repaired folders go by their names as they now stand, and not by when they came back" {
+  var state = chain_of_three()
+  for id in ["a", "b", "c", "z"] { damage(edit state, "s1", id) }
+  for line in [
+    "REPAIRED c",
+    "REPAIRED a",
+    "REPAIRED z",
+    "REPAIRED b",
+    "SYNONYM Z z z = B z z",
+    "ADD new B zz z",
+  ] {
+    expect request(edit state, line) == "OK"
+  }
+
+  expect image_all(edit state) == ["z", "new", "a", "b", "c"]
+}
+
+test "a repaired folder never goes to another station, and doesn't hold one up" {
+  owner = each("s", "s10", "S1")
+  var state = chain_of_three()
+  damage(edit state, owner, "a")
+  expect request(edit state, "REPAIRED a") == "OK"
+  expect image_all(edit state) == ["b", "c", "z"]
+  expect state.hand_out(owner) == "a"
+}
