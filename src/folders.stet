@@ -242,6 +242,12 @@ pub fn Folders.first_for(self, station: Str) -> Text? {
   if @sort_key(repaired) < @sort_key(queued) { repaired } else { queued }
 }
 
+pub fn Folders.has_repaired(self, station: Str) -> Bool { @first_repaired(station) is not none }
+
+pub fn Folders.is_repaired_next(self, station: Str) -> Bool {
+  @first_repaired(station) is some(id) and @first_for(station) == id
+}
+
 fn Folders.sort_key(self, id: Text) -> (Key, Text) {
   folder = @rows.get(id) else panic("the id came from an index")
   (folder.filing.accepted, id)

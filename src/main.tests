@@ -567,6 +567,118 @@ test "a folder that's added as its genus is moved or disputed doesn't miss eithe
   })
 }
 
+// ## Repairs
+
+fn damage(id: Str) {
+  expect send("s1", "NEXT 0").starts_with("OK {id} ")
+  expect send("s1", "DAMAGED {id}") == "OK"
+}
+
+test "a repair is kept through a restart, and the folder is then imaged under its own id" {
+  canina = "Rosaceae Rosa canina = Rosaceae Rosa canina"
+  stop = each(Stop.all)
+  with_server(() => {
+    for station in ["s1", "s2"] { sign_in(station) }
+    make_edits(["ADD F1 Rosaceae Rosa canina"])
+    damage("F1")
+    make_edits(["REPAIRED F1"])
+
+    restart(stop)
+    expect send("ann", "FOLDER F1") == "OK F1 waiting s1 {canina}"
+    expect send("ann", "LIST damaged") == "OK 0"
+    expect send("s2", "NEXT 0") == "NONE"
+    expect send("s1", "NEXT 0") == "OK F1 {canina}"
+    expect send("s1", "IMAGED F1") == "OK"
+    expect send("s1", "NEXT 0") == "NONE"
+    expect send("ann", "COUNT") == "OK waiting=0 held=0 out=0 imaged=1 damaged=0"
+  })
+}
+
+test "a repaired folder waits for its station to report the one it has, and follows a move" {
+  with_server(() => {
+    sign_in("s1")
+    make_edits([
+      "ADD F1 Aceraceae Acer rubrum",
+      "ADD F2 Betulaceae Betula nana",
+      "ADD F3 Rosaceae Rosa canina",
+    ])
+    damage("F1")
+    expect send("s1", "NEXT 0").starts_with("OK F2 ")
+    make_edits(["REPAIRED F1"])
+    expect send("s1", "NEXT 0").starts_with("OK F2 ")
+    expect send("s1", "IMAGED F2") == "OK"
+
+    make_edits(["MOVE Aceraceae Acer = Sapindaceae"])
+    expect send("s1", "NEXT 0").starts_with("OK F3 ")
+    expect send("s1", "IMAGED F3") == "OK"
+    expect send("s1", "NEXT 0") == "OK F1 Aceraceae Acer rubrum = Sapindaceae Acer rubrum"
+  })
+}
+
+test "a dispute holds back a repaired folder, and its waiting station gets it when that's settled" {
+  laevis = "Asteraceae Aster laevis = Asteraceae Aster laevis"
+  with_server(() => {
+    sign_in("s1")
+    make_edits(["ADD F1 Asteraceae Aster laevis"])
+    damage("F1")
+    make_edits(["DISPUTE Asteraceae Aster", "REPAIRED F1"])
+    expect send("s1", "NEXT 0") == "NONE"
+    expect send("ann", "LIST held") == "OK 1\nF1 held s1 {laevis}"
+
+    send_ahead("s1", "NEXT 5")
+    make_edits(["SETTLE Asteraceae Aster"])
+    expect receive("s1") == "OK F1 {laevis}"
+  })
+}
+
+test "a folder can be damaged and repaired again, and a repeated report doesn't undo a repair" {
+  annua = "OK F1 Poaceae Poa annua = Poaceae Poa annua"
+  with_server(() => {
+    sign_in("s1")
+    make_edits(["ADD F1 Poaceae Poa annua"])
+    damage("F1")
+    send_ahead("s1", "NEXT 5")
+    make_edits(["REPAIRED F1"])
+    expect receive("s1") == annua
+
+    for (client, request, reply) in [
+      ("s1", "DAMAGED F1", "OK"),
+      ("s1", "NEXT 0", "NONE"),
+      ("ann", "REPAIRED F1", "OK"),
+      ("s1", "DAMAGED F1", "OK"),
+      ("s1", "IMAGED F1", "ERR reported"),
+      ("ann", "COUNT", "OK waiting=1 held=0 out=0 imaged=0 damaged=0"),
+      ("s1", "NEXT 0", annua),
+      ("s1", "IMAGED F1", "OK"),
+    ] {
+      expect send(client, request) == reply
+    }
+  })
+}
+
+test "a repair is refused if it's malformed, a station's, or about a folder that isn't damaged" {
+  with_server(() => {
+    sign_in("s1")
+    make_edits(["ADD F1 Poaceae Poa annua"])
+    for request in ["REPAIRED", "REPAIRED F1 F2"] {
+      for client in ["ann", "s1"] { expect send(client, request) == "ERR bad" }
+    }
+
+    expect send("s1", "REPAIRED f1") == "ERR denied"
+    expect send("ann", "REPAIRED f1") == "ERR missing"
+    expect send("ann", "REPAIRED F1") == "ERR undamaged"
+
+    damage("F1")
+    expect send("s1", "REPAIRED F1") == "ERR denied"
+    make_edits(["REPAIRED F1"])
+    expect send("ann", "REPAIRED F1") == "ERR undamaged"
+    expect send("s1", "NEXT 0").starts_with("OK F1 ")
+    expect send("ann", "REPAIRED F1") == "ERR undamaged"
+    expect send("s1", "IMAGED F1") == "OK"
+    expect send("ann", "REPAIRED F1") == "ERR undamaged"
+  })
+}
+
 // ## Old data
 
 // The last version in which DISPUTE recorded names saved this, after `DISPUTE Rosaceae Rosa alba`
@@ -732,6 +844,35 @@ test "a station is told NONE only if the stations ahead of it leave no folder fo
     expect write_bytes("ann", "SETTLE A a a\n", 30s).bytes() == "OK\n"
     reply = write_bytes(stations[ahead], "NEXT {seconds}\n", 30s).bytes()
     expect reply == if ahead < folder_count { "OK F{ahead} A a a = A a a\n" } else { "NONE\n" }
+  })
+}
+
+test "a repaired folder doesn't let its station pass another in line, and isn't kept from it" {
+  // The repaired folder R sorts after the new ones if their epithet is a, and before them if it's
+  // c.
+  (epithet, new_count) = (each("a", "c"), each(0..=2))
+  sync_time = each(100ms, 3s)
+  (is_settled_first, seconds) = each((true, 0), (true, 60), (false, 60))
+  with_server(() => {
+    for station in ["s1", "s2"] { sign_in(station) }
+    make_edits(["ADD R A g b"])
+    damage("R")
+    make_edits(["DISPUTE A g", "REPAIRED R"])
+    for number in 0..new_count { make_edits(["ADD N{number} A g {epithet}"]) }
+    send_ahead("s2", "NEXT")
+
+    set_disk_fault(:slow(sync_time))
+    if is_settled_first {
+      expect write_bytes("ann", "SETTLE A g\n", 30s).bytes() == "OK\n"
+    } else {
+      send_ahead("ann", "SETTLE A g")
+    }
+
+    reply = write_bytes("s1", "NEXT {seconds}\n", 30s).bytes().utf8_lossy()
+    expect reply.starts_with(if epithet == "a" and new_count == 2 { "OK N1 " } else { "OK R " })
+
+    wait(30s)
+    expect receive("s2") == if new_count > 0 { "OK N0 A g {epithet} = A g {epithet}" } else { "" }
   })
 }
 

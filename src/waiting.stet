@@ -10,7 +10,8 @@ import ./commands
 import ./state { database, State }
 
 // A station waits under two keys. This one is for the queue, which all stations share. The other is
-// the station's name, for a folder that it was handed earlier and hasn't reported.
+// the station's name, for a folder that only it can get: one that it hasn't reported, or that has
+// been repaired.
 const queue_key = ""
 
 pub shared port Line = StationLine { join, leave, ahead_of, answer, wake }
@@ -47,18 +48,22 @@ fn StationLine.answer(edit self, query: waiters.Query, state: State) -> waiters.
 // Every station in line tries, so that all of their folders are saved in one sync.
 fn StationLine.wake(edit self, state: State) {
   if has_folder(state, queue_key) { @waiters.wake(queue_key, @stations.size) }
+  for station in @stations {
+    if state.folders.has_repaired(station) { @waiters.wake(station, @stations.size) }
+  }
 }
 
 fn has_folder(state: State, key: [u8]) -> Bool {
   if key == queue_key {
     state.folders.first_in_queue() is not none
   } else {
-    state.folders.has_unreported(key.utf8_lossy())
+    station = key.utf8_lossy()
+    state.folders.has_unreported(station) or state.folders.has_repaired(station)
   }
 }
 
-// Call this after an edit that may have put a folder in the queue. A station whose own folder was
-// released isn't woken, but looks again by itself within a second.
+// Call this after an edit that may have put a folder in the queue. A station whose unreported
+// folder was released isn't woken, but looks again by itself within a second.
 pub fn wake_stations() { Line.wake(database.state()) }
 
 type Attempt = handed_out(reply: Text) | failed(error.Error)
@@ -89,7 +94,7 @@ pub fn next_folder(edit connection: listener.Connection, station: Str, timeout: 
     }
 
     // If folders are left, the stations ahead are about to take theirs, and may leave one over.
-    if listener.is_stopping() or not has_folder(database.state(), queue_key) { return none }
+    if listener.is_stopping() or database.state().folders.first_for(station) is none { return none }
     if tasks.sleep(1ms) is not :woke { return none }
   }
 }
@@ -108,8 +113,11 @@ fn take_folder(station: Str) -> Attempt? {
   :handed_out(try reply)
 }
 
-// A station can always have its own folder again, but gets a new one only when each station ahead
-// of it has one. Ask this of the draft, since the saved State may be several changes behind.
+// A station can always have its own folder again, whether it's unreported or repaired, but gets a
+// new one only when each station ahead of it has one. Ask this of the draft, since the saved State
+// may be several changes behind.
 fn has_turn(state: State, station: Str, ahead: [Text]) -> Bool {
-  state.folders.has_unreported(station) or ahead.all(other => state.folders.has_unreported(other))
+  state.folders.has_unreported(station)
+    or state.folders.is_repaired_next(station)
+    or ahead.all(other => state.folders.has_unreported(other))
 }

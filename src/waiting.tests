@@ -118,3 +118,14 @@ test "stations that image or report damage work through the folders once each, i
 
   expect summary(deliveries) == "s1:a s2:b s3:c s1:d s3:e s1:f"
 }
+
+test "a repaired folder goes at once to its own station, past those that have waited longer" {
+  clients = [
+    curator(100, [send(0, "ADD a A a a\n"), send(2_150, "REPAIRED a\n")]),
+    station("s1", 500, [send(500, "DAMAGED a\nNEXT\n")]),
+    station("s2", 600),
+    station("s3", 1_500),
+  ]
+  deliveries = run(clients, _ => [])
+  expect summary(deliveries) == "s1:a s1:a" and 2_250 <= deliveries[1].at_ms < 2_350
+}
