@@ -1019,6 +1019,7 @@ test "whatever fails, a request is carried out in full or not at all, and a conf
   step = each<Step>(
     :add(7, 5, :plain),
     :remove(1),
+    :repair(4),
     :name(5, :plain),
     :name(3, :hybrid),
     :synonym(3, 5, :plain, :plain),

@@ -52,6 +52,7 @@ fn typed_family(family: Family, spelling: Spelling) -> Text {
 pub type Step =
   | add(Slot, Plant, Spelling)
   | remove(Slot)
+  | repair(Slot)
   | name(Plant, Spelling)
   | synonym(Plant, Plant, Spelling, Spelling)
   | accept(Plant, Spelling)
@@ -68,6 +69,7 @@ pub fn Step.line(self) -> Text {
   match self {
     :add(slot, plant, spelling) => "ADD {ids[slot]} {typed(plant, spelling)}"
     :remove(slot) => "REMOVE {ids[slot]}"
+    :repair(slot) => "REPAIRED {ids[slot]}"
     :name(plant, spelling) => "NAME {typed(plant, spelling)}"
     :synonym(plant, target, spelling, target_spelling) =>
       "SYNONYM {typed(plant, spelling)} = {typed(target, target_spelling)}"
@@ -91,7 +93,12 @@ pub fn Step.station(self) -> Station? {
 
 // ## The model
 
-data ModelFolder { label: Plant, station: Station? = none, outcome: Outcome? = none }
+data ModelFolder {
+  label: Plant,
+  station: Station? = none,
+  outcome: Outcome? = none,
+  is_repaired: Bool = false,  // This and the report both last until it's handed out again.
+}
 
 data ModelMove { family: Family, shown: Text }
 
@@ -127,6 +134,11 @@ fn Model.apply(edit self, step: Step) -> Text {
       folder = @folders.get(slot) else return "ERR missing"
       if folder.station is not none { return "ERR taken" }
       @folders.swap_remove(slot)
+    }
+    :repair(slot) => {
+      if not @folders.has(slot) { return "ERR missing" }
+      if @status(slot) != "damaged" { return "ERR undamaged" }
+      @folders[slot].is_repaired = true
     }
     :name(plant, spelling) => @spellings[plant] = shown(plant, spelling)
     :synonym(plant, target, spelling, target_spelling) => {
@@ -165,7 +177,7 @@ fn Model.apply(edit self, step: Step) -> Text {
     }
     :next(station) => {
       slot = @next_for(station) else return "NONE"
-      @folders[slot].station = station
+      @folders[slot] = ModelFolder { label: @folders[slot].label, station }
       return "OK {ids[slot]} {@names_of(slot)}"
     }
     :report(station, slot, outcome) => {
@@ -235,18 +247,20 @@ fn Model.is_clear(self, slot: Slot) -> Bool {
 }
 
 fn Model.next_for(self, station: Station) -> Slot? {
-  clear =
-    @folders.keys().sorted().filter(slot => @is_clear(slot) and @folders[slot].outcome is none)
-  if clear.first_where(slot => @folders[slot].station == station) is some(own) { return own }
+  out = @with_status("out").filter(slot => @is_clear(slot))
+  if out.first_where(slot => @folders[slot].station == station) is some(own) { return own }
 
-  waiting = clear.filter(slot => @folders[slot].station is none)
+  // No folder goes to two stations.
+  waiting = @with_status("waiting").filter(slot => (@folders[slot].station else station) == station)
   try waiting.min_by(slot => (@accepted(slot), slot))
 }
 
 fn Model.status(self, slot: Slot) -> Text {
   folder = @folders[slot]
-  if folder.outcome is some(outcome) { return outcome.name }
-  if folder.station is not none { return "out" }
+  if folder.station is not none and not folder.is_repaired {
+    return folder.outcome?.name else "out"
+  }
+
   if @is_clear(slot) { "waiting" } else { "held" }
 }
 
@@ -350,6 +364,46 @@ test "after every step, the reply, the queries and the queue are the same as the
   for step in opening_steps(labels, outcome) { take_step(edit state, edit model, step) }
   for step in steps {
     take_step(edit state, edit model, step)
+    for (query, reply) in model.queries() { expect request(edit state, query) == reply }
+    expect_same_queue(copy state, copy model)
+  }
+}
+
+// Among all the kinds of step, a run seldom has several repaired folders at once. So here every
+// folder is damaged first, by one station or the other.
+type Repairing = repair(Slot) | photograph(Station, Outcome) | other(Step)
+
+fn photograph(edit state: State, edit model: Model, station: Station, outcome: Outcome) {
+  next = model.next_for(station)
+  take_step(edit state, edit model, :next(station))
+  if next is some(slot) {
+    take_step(edit state, edit model, :report(station, slot, outcome))
+  }
+}
+
+test "folders that are damaged and repaired many times go out as the model's do" (
+  damaged: [(Plant, Station); 5],
+  new_labels: [Plant; 3],
+  repairings: List<Repairing>,
+) {
+  var state = State.new(), model = Model.new()
+  for at, slot in [1, 2, 4, 5, 7] {
+    (label, station) = damaged[at]
+    take_step(edit state, edit model, :add(slot, label, :plain))
+    photograph(edit state, edit model, station, :damaged)
+  }
+
+  for at, slot in [0, 3, 6] {
+    take_step(edit state, edit model, :add(slot, new_labels[at], :plain))
+  }
+
+  for repairing in repairings {
+    match repairing {
+      :repair(slot) => take_step(edit state, edit model, :repair(slot))
+      :photograph(station, outcome) => photograph(edit state, edit model, station, outcome)
+      :other(step) => take_step(edit state, edit model, step)
+    }
+
     for (query, reply) in model.queries() { expect request(edit state, query) == reply }
     expect_same_queue(copy state, copy model)
   }
