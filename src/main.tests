@@ -679,6 +679,36 @@ test "a repair is refused if it's malformed, a station's, or about a folder that
   })
 }
 
+test "of two repairs at once one is refused, and a report that's repeated then undoes neither" {
+  with_server(() => {
+    for name in ["bo", "s1"] { sign_in(name) }
+    make_edits(["ADD F1 A b c"])
+    damage("F1")
+    (first, second, report) = simulate(
+      only: [],
+      () => tasks.all(
+        () => send("ann", "REPAIRED F1"),
+        () => send("bo", "REPAIRED F1"),
+        () => send("s1", "DAMAGED F1"),
+      ),
+    )
+    expect [first, second].sorted() == ["ERR undamaged", "OK"] and report == "OK"
+    expect send("ann", "FOLDER F1") == "OK F1 waiting s1 A b c = A b c"
+  })
+}
+
+test "stations that ask at once get their own repaired folders, and the new one goes to the other" {
+  with_server(() => {
+    for station in stations { sign_in(station) }
+    make_edits(["ADD F1 A b c", "ADD F2 A b c", "ADD F3 A b c"])
+    damage("F1")
+    expect send("s2", "NEXT 0") == "OK F2 A b c = A b c" and send("s2", "DAMAGED F2") == "OK"
+    make_edits(["REPAIRED F1", "REPAIRED F2"])
+    replies = simulate(only: [], () => tasks.map(stations, station => send(station, "NEXT 0")))
+    expect replies == [1, 2, 3].map(number => "OK F{number} A b c = A b c")
+  })
+}
+
 // ## Old data
 
 // The last version in which DISPUTE recorded names saved this, after `DISPUTE Rosaceae Rosa alba`
@@ -722,6 +752,23 @@ test "data from before genera gives the same answers, and its genera can be move
     ] {
       expect send("ann", request) == reply
     }
+  })
+}
+
+// The last version without repairs saved this, after s1 had reported F1 as damaged.
+const data_before_repairs = embed "data_before_repairs/"
+
+test "a folder that was damaged before there were repairs can be repaired" {
+  with_server(() => {
+    send_sigterm()
+    for (file, contents) in data_before_repairs { write_file("old/{file}", contents) }
+    start(["--listen", "127.0.0.1:8090", "--data", "old"])
+    reconnect("ann")
+    sign_in("s1")
+
+    expect send("ann", "FOLDER F1") == "OK F1 damaged s1 Poaceae Poa annua = Poaceae Poa annua"
+    make_edits(["REPAIRED F1"])
+    expect send("s1", "NEXT 0") == "OK F1 Poaceae Poa annua = Poaceae Poa annua"
   })
 }
 
