@@ -8,6 +8,14 @@ import ./state { State }
 const page_size = 100
 
 pub fn apply(edit state: State, change: Edit) {
+  // A damaged folder stays damaged until it's repaired by its own id.
+  claim every id: Text {
+    if (old state).folders.row(id)?.stage is some(:finished(_, :damaged))
+        and not (change is :repair(repaired) and repaired == id) {
+      state.folders.row(id)?.stage == (old state).folders.row(id)?.stage
+    }
+  }
+
   match change {
     :add(id, label) => state.add_folder(id, label)
     :remove(id) => state.remove_folder(id)

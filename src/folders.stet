@@ -39,6 +39,14 @@ pub fn Folder.station(self) -> Text? {
 
 spec fn Folder.is_queued(self) -> Bool { @stage is :waiting and not @filing.is_held }
 
+spec fn Folder.is_requeued_for(self, station: Str) -> Bool {
+  @stage is :repaired(holder) and holder == station and not @filing.is_held
+}
+
+spec fn Folder.is_queued_for(self, station: Str) -> Bool {
+  @is_queued() or @is_requeued_for(station)
+}
+
 spec fn Folder.is_unreported_by(self, station: Str) -> Bool {
   @stage is :out(holder) and holder == station and not @filing.is_held
 }
@@ -125,6 +133,15 @@ fn follows_queue(before: Folders, id: Str, was: Folder?, now: Folder?) -> Bool {
 }
 
 pub spec fn Folders.row(self, id: Text) -> Folder? { @rows.row(id) }
+
+// Whether each folder that was imaged `before` still is.
+pub spec fn Folders.keeps_imaged(self, before: Folders) -> Bool {
+  every id: Text {
+    if before.row(id)?.stage is some(:finished(_, :imaged)) {
+      @row(id)?.stage == before.row(id)?.stage
+    }
+  }
+}
 
 pub spec fn Folders.differs_only_at(self, before: Folders, id: Text) -> Bool {
   every other: Text { other == id or @row(other) == before.row(other) }
@@ -237,6 +254,18 @@ fn Folders.first_unreported(self, station: Str) -> Text? {
 // Returns the first of the waiting folders that a station can get, which leaves out the repaired
 // ones of other stations.
 pub fn Folders.first_for(self, station: Str) -> Text? {
+  claim if result is some(id) {
+    @rows.row(id) is some(folder) and folder.is_queued_for(station)
+  }
+
+  claim every other: Text {
+    if @rows.row(other) is some(rival) and rival.is_queued_for(station) {
+      result is some(id)
+        and @rows.row(id) is some(folder)
+        and (folder.filing.accepted, id) <= (rival.filing.accepted, other)
+    }
+  }
+
   repaired = @first_repaired(station) else return @first_in_queue()
   queued = @first_in_queue() else return repaired
   if @sort_key(repaired) < @sort_key(queued) { repaired } else { queued }
@@ -254,6 +283,18 @@ fn Folders.sort_key(self, id: Text) -> (Key, Text) {
 }
 
 fn Folders.first_repaired(self, station: Str) -> Text? {
+  claim if result is some(id) {
+    @rows.row(id) is some(folder) and folder.is_requeued_for(station)
+  }
+
+  claim every other: Text {
+    if @rows.row(other) is some(rival) and rival.is_requeued_for(station) {
+      result is some(id)
+        and @rows.row(id) is some(folder)
+        and (folder.filing.accepted, id) <= (rival.filing.accepted, other)
+    }
+  }
+
   first = try @rows.all_by(it => it.repaired).under(station).limit(1).values().first()
   @rows.all_with_key(it => it.repaired, (station, first.filing.accepted)).limit(1).keys().first()
 }

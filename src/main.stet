@@ -9,6 +9,7 @@ import server/listener
 import server/saved_state
 import ./access { Seats }
 import ./commands
+import ./folders { Folders }
 import ./state { database, store_options, State }
 import ./talk
 import ./waiting { Line }
@@ -18,6 +19,7 @@ claim never uses saved_state.Database.change except [talk.respond]
 claim never uses State.add_folder except [commands.apply]
 claim never uses State.remove_folder except [commands.apply]
 claim never uses State.repair_folder except [commands.apply]
+claim never uses Folders.repair except [State.repair_folder]
 claim never uses State.spell except [commands.apply]
 claim never uses State.make_synonym except [commands.apply]
 claim never uses State.accept except [commands.apply]

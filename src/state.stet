@@ -37,6 +37,7 @@ pub State is saved_state.Stored {
       after.folders.keeps_rules(before.folders),
     )
     proved require kept_folders
+    proved require after.folders.keeps_imaged(before.folders)
     proved require if before.is_valid() { after.is_valid() }
   }
 }
@@ -100,7 +101,20 @@ pub fn State.remove_folder(edit self, id: Str) {
   @folders.remove(id)
 }
 
-pub fn State.repair_folder(edit self, id: Str) { @folders.repair(id) }
+pub fn State.repair_folder(edit self, id: Str) {
+  spec before = old self
+  claim match before.folders.row(id)?.stage {
+    none => fails :missing
+    some(:finished(station, :damaged)) =>
+      succeeds and @folders.row(id)?.stage == some(:repaired(station))
+    else => fails :undamaged and identical(@folders, before.folders)
+  }
+
+  claim @folders.differs_only_in_stage_of(before.folders, id)
+  claim identical(@taxonomy, before.taxonomy)
+
+  @folders.repair(id)
+}
 
 pub fn State.spell(edit self, name: Name) {
   spec before = old self
@@ -301,8 +315,8 @@ spec fn State.is_held_back(self, folder: Folder) -> Bool {
   @taxonomy.has_dispute(@taxonomy.chain_of(folder.label))
 }
 
-spec fn State.is_ready(self, folder: Folder) -> Bool {
-  folder.stage is :waiting and not @is_held_back(folder)
+spec fn State.is_ready_for(self, folder: Folder, station: Str) -> Bool {
+  (folder.stage is :waiting or folder.stage == :repaired(station)) and not @is_held_back(folder)
 }
 
 spec fn State.sort_key(self, id: Text, folder: Folder) -> (Text, Text, Text, Text) {
@@ -316,7 +330,7 @@ pub fn State.hand_out(edit self, station: Str) -> Text? {
   // **One station.** The folder was nobody else's, and is now this station's.
   claim if result is some(id) {
     before.folders.row(id) is some(was)
-      and (was.stage is :waiting or was.stage == :out(station))
+      and (was.stage is :waiting or was.stage == :out(station) or was.stage == :repaired(station))
       and @folders.row(id)?.stage == some(:out(station))
   }
 
@@ -325,10 +339,12 @@ pub fn State.hand_out(edit self, station: Str) -> Text? {
     before.folders.row(id) is some(folder) and not before.is_held_back(folder)
   }
 
-  // **Order.** If any folder is ready, the station gets one. One that leaves the queue sorts no
-  // later than any other that's ready, with ties going by id.
+  // **Order.** If any folder is ready for the station, it gets one. One that leaves the queue sorts
+  // no later than any other that's ready for it, with ties going by id.
   claim every other: Text {
-    if before.is_valid() and before.folders.row(other) is some(rival) and before.is_ready(rival) {
+    if before.is_valid()
+        and before.folders.row(other) is some(rival)
+        and before.is_ready_for(rival, station) {
       result is some(id)
         and before.folders.row(id) is some(folder)
         and (folder.stage is :out(_)
@@ -378,6 +394,17 @@ pub fn State.report(edit self, id: Str, station: Str, outcome: Outcome) {
     == (before.folders.row(id)?.stage == some(:out(station))
       or before.folders.row(id)?.stage == some(:finished(station, outcome))
       or (is_repaired and outcome is :damaged))
+
+  // A repair doesn't change the reply to a report.
+  claim if before.folders.row(id)?.stage is some(:finished(holder, :damaged) | :repaired(holder)) {
+    if holder != station {
+      fails :unsent
+    } else if outcome is :imaged {
+      fails :reported
+    } else {
+      succeeds
+    }
+  }
 
   claim identical(@taxonomy, before.taxonomy)
   claim if succeeds and not is_repaired {
