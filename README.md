@@ -48,6 +48,7 @@ A request is one line of UTF-8, of up to 1,024 bytes. The first is `CURATOR toke
 | Station | `IMAGED id`, `DAMAGED id` | Reports its folder. Until then, `NEXT` gives the same folder again, even on a new connection |
 | Curator | `ADD id name` | Adds a folder, under the name on its label |
 | Curator | `REMOVE id` | Removes a folder that hasn't been handed out |
+| Curator | `REPAIRED id` | Puts a damaged folder back in its place in the queue, for the station that reported the damage. A folder with any other status gets `ERR undamaged` |
 | Curator | `NAME name` | Records a name that's new. One that's known is shown from now on as it's spelled here, which can only change such things as its case and hybrid signs |
 | Curator | `SYNONYM name = name` | Makes the first name a synonym of the second, in place of any link that it had |
 | Curator | `ACCEPT name` | Makes a name accepted again. A name in a moved genus gets `ERR moved` |
@@ -67,30 +68,33 @@ Accents count, and an `x` that's joined to its word is a letter. So if `Isoetes`
 
 A move gets `ERR cycle` if it leads back to its own family, directly or through other moves, or would make any name's chain loop. A genus can be any size, but an edit to one is saved as a single change, and every client waits for it. That takes under a second for 5,000 names and 20,000 folders, and more time and memory in proportion.
 
+No folder goes to two stations, so the others pass over a repaired one. Until it's handed out again, it's `waiting` or `held`, its line still shows its station, and a report changes nothing. After that it can be reported as imaged, or as damaged again.
+
 A listing is `OK n` and then n lines. A change is confirmed only once it's on disk. A refused request changes nothing, and gets `ERR` and a word that src/refusal.stet explains.
 
-The server closes the connection after a failed sign-in, and after `ERR unknown`, `ERR long` (the line is too long), `ERR full` (there are too many clients) or `ERR down` (a change couldn't be saved). After `ERR down` or no reply, the change may or may not have happened, and it's safe to send the request again. If it had happened, `ADD` then gets `ERR exists`, and `REMOVE` gets `ERR missing`.
+The server closes the connection after a failed sign-in, and after `ERR unknown`, `ERR long` (the line is too long), `ERR full` (there are too many clients) or `ERR down` (a change couldn't be saved). After `ERR down` or no reply, the change may or may not have happened, and it's safe to send the request again. If it had happened, `ADD` then gets `ERR exists`, `REMOVE` gets `ERR missing`, and `REPAIRED` gets `ERR undamaged`. But a folder that has been reported as damaged again in the meantime would be marked as repaired again.
 
 ## What's proved
 These hold after any series of changes, for the calls that return, and take the store library's word for its tables and indexes. That no call panics or runs forever is only tested.
 
 **Of every change,** including any that's added later:
 - Once a folder has a station, it never gets another, and it's never removed.
-- A folder only goes from waiting to out to reported. Its label is always the same name, though `NAME` may respell it, and its report never changes.
-- The only folder that can leave the queue for a station is the first in it, which is never one that's held back.
+- A folder only goes from waiting to out to reported, or from damaged to repaired to out again. So one that's imaged stays imaged. Its label is always the same name, though `NAME` may respell it.
+- The only folder that can leave the queue for a station is the first in it, apart from other stations' repaired folders. That's never one that's held back.
 - Following synonyms and moves from any known name ends at an accepted name.
 - While a genus is moved, none of its names is accepted, and no folder is filed under it.
 
 The first three are also checked before each change is saved.
 
 **Of a station's requests:**
-- The folder that's chosen for a station has no name in its chain that's disputed, or is in a disputed genus.
-- Once its turn has come, if the station has a folder to report that no dispute holds back, it gets one of those. Otherwise, if any waiting folder is free of disputes, it gets the first of them by accepted family, genus and epithet, and then by id.
-- A report is accepted exactly when the folder is out with that station, or it repeats that station's report.
+- The folder that's chosen for a station is never one that's imaged or damaged. It has no name in its chain that's disputed, or is in a disputed genus.
+- Once its turn has come, if the station has a folder to report that no dispute holds back, it gets one of those. Otherwise, if any waiting folder is free of disputes, and isn't another station's repaired one, it gets the first of them by accepted family, genus and epithet, and then by id.
+- A report is accepted exactly when the folder is out with that station, or it repeats that station's report. One about a repaired folder that's still waiting or held changes nothing, and is accepted or refused just as it was while the folder was damaged.
 - Neither changes any other folder, or any name or genus.
 
 **Of a curator's edits:**
-- One that's accepted adds or removes that folder, or sets that spelling, link, move or dispute. Every other spelling, link, move and dispute stays as it was, and so does every other folder's label, station and report.
+- One that's accepted adds, removes or repairs that folder, or sets that spelling, link, move or dispute. Every other spelling, link, move and dispute stays as it was, and so does every other folder's label, station and report.
+- A damaged folder stays damaged through every edit but `REPAIRED` of its own id. That's accepted exactly when the folder is damaged, and keeps its id, label and station.
 - Only `ADD`, `SYNONYM`, `NAME` and `MOVE` record a name. It's either one that was typed, or one that a move leads a chain to, spelled from the move and the old name.
 - `NAME` changes no folder at all, nor where one sorts or whether a dispute holds it back.
 - `ADD` is refused exactly when its id is taken or its group would be over a quota, `SYNONYM` exactly when it would make a loop or its group would be over a quota, and `NAME` exactly when the name is new and its group would be over a quota.
@@ -106,7 +110,7 @@ The proofs about edits and folders start from a request that has been parsed, wi
 - Reading a line, calling the right edit for it, and each reply, including those to `CHAIN`, `GENUS`, `FOLDER`, `LIST` and `COUNT`. src/model.tests compares them with a plain model, and src/main.tests does that for the whole server, across restarts.
 - Ignoring case and hybrid signs, on generated names and on every letter in Unicode that has a case.
 - That a refused edit's draft is discarded, and that a saved change survives crashes and disk faults.
-- That a name which an earlier version recorded by `DISPUTE` alone is still known and disputed, and that data from before genera gives the same answers.
+- That a name which an earlier version recorded by `DISPUTE` alone is still known and disputed, that data from before genera gives the same answers, and that a folder which was damaged before there were repairs can be repaired.
 - Sign-in, one connection for each station, and that no token is sent back, logged or saved.
 - That stations get their turns in the order that they asked, and that none is left waiting or told `NONE` while there's a folder for it.
-- That a large edit can be saved as one change. On the built server, test/run.py tries the largest group that the quotas allow, test/genera.py a genus of 60,000 folders, and slow/huge_genus.py one of 400,000.
+- That a large edit can be saved as one change. On the built server, test/run.py tries the largest group that the quotas allow, test/genera.py a genus of 60,000 folders, and slow/huge_genus.py one of 400,000. test/repairs.py damages and repairs 25,000 folders.
