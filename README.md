@@ -75,12 +75,12 @@ A listing is `OK n` and then n lines. A change is confirmed only once it's on di
 The server closes the connection after a failed sign-in, and after `ERR unknown`, `ERR long` (the line is too long), `ERR full` (there are too many clients) or `ERR down` (a change couldn't be saved). After `ERR down` or no reply, the change may or may not have happened, and it's safe to send the request again. If it had happened, `ADD` then gets `ERR exists`, `REMOVE` gets `ERR missing`, and `REPAIRED` gets `ERR undamaged`. But a folder that has been reported as damaged again in the meantime would be marked as repaired again.
 
 ## What's proved
-These hold after any series of changes, for the calls that return, and take the store library's word for its tables and indexes. That no call panics or runs forever is only tested.
+These hold after any series of changes to a herbarium that started empty. They trust the library that stores the data. A request that the rules accept can still fail for lack of memory or disk space, and that none crashes or hangs is only tested.
 
 **Of every change,** including any that's added later:
 - Once a folder has a station, it never gets another, and it's never removed.
 - A folder only goes from waiting to out to reported, or from damaged to repaired to out again. So one that's imaged stays imaged. Its label is always the same name, though `NAME` may respell it.
-- The only folder that can leave the queue for a station is the first in it, apart from other stations' repaired folders. That's never one that's held back.
+- A folder only leaves the queue if no dispute holds it back, and it's the first that its station can get. A station can't get another's repaired folder.
 - Following synonyms and moves from any known name ends at an accepted name.
 - While a genus is moved, none of its names is accepted, and no folder is filed under it.
 
@@ -88,28 +88,30 @@ The first three are also checked before each change is saved.
 
 **Of a station's requests:**
 - The folder that's chosen for a station is never one that's imaged or damaged. It has no name in its chain that's disputed, or is in a disputed genus.
-- Once its turn has come, if the station has a folder to report that no dispute holds back, it gets one of those. Otherwise, if any waiting folder is free of disputes, and isn't another station's repaired one, it gets the first of them by accepted family, genus and epithet, and then by id.
+- When its turn comes, a station gets a folder that it hasn't reported yet, if it has one that no dispute holds back.
+- Otherwise it gets the first waiting folder, if there is one, by accepted family, genus and epithet, and then by id. That leaves out held folders, and other stations' repaired ones.
 - A report is accepted exactly when the folder is out with that station, or it repeats that station's report. One about a repaired folder that's still waiting or held changes nothing, and is accepted or refused just as it was while the folder was damaged.
-- Neither changes any other folder, or any name or genus.
+- Taking or reporting a folder changes no other folder, and no name or genus.
 
 **Of a curator's edits:**
 - One that's accepted adds, removes or repairs that folder, or sets that spelling, link, move or dispute. Every other spelling, link, move and dispute stays as it was, and so does every other folder's label, station and report.
 - A damaged folder stays damaged through every edit but `REPAIRED` of its own id. That's accepted exactly when the folder is damaged, and keeps its id, label and station.
 - Only `ADD`, `SYNONYM`, `NAME` and `MOVE` record a name. It's either one that was typed, or one that a move leads a chain to, spelled from the move and the old name.
 - `NAME` changes no folder at all, nor where one sorts or whether a dispute holds it back.
-- `ADD` is refused exactly when its id is taken or its group would be over a quota, `SYNONYM` exactly when it would make a loop or its group would be over a quota, and `NAME` exactly when the name is new and its group would be over a quota.
-- `MOVE` is refused exactly when the genus isn't known, the moves would lead back to it, a chain would loop, or the group of one of its names would be over a quota.
+- `ADD` is refused exactly when its id is taken or its name would be *crowded*, which means that its accepted name would have over 10,000 names or 25,000 folders under it.
+- `SYNONYM` is refused exactly when it would make a loop or leave the name crowded, and `NAME` exactly when the name is new and would be crowded.
+- `MOVE` is refused exactly when the genus isn't known, the moves would lead back to it, a chain would loop, or one of its names would be crowded.
 - `REMOVE` is accepted exactly when the folder is there and hasn't been handed out, `ACCEPT` exactly when the name is known and its genus isn't moved, and `DISPUTE`, `SETTLE` and `UNMOVE` exactly when the name or genus is known.
 
 **Of a client that has signed in:**
 - Only a curator can make those edits. Only a station can take or report a folder, and only under its own name.
-- The reply that confirms an edit or a report, or that gives out a folder, is only released once the store has said that the change is saved.
+- An edit, a report or a hand-out only counts as done once the store has said that it's saved. That the client isn't told `OK` any sooner, or after a failed save, is only tested.
 
 ## What's only tested
-The proofs about edits and folders start from a request that has been parsed, with each name reduced to its key. They end with the edited draft, before the store saves it or a reply is worded. So these are only tested:
+The proofs about edits and folders start once a request has been read, and its names' case and hybrid signs have been dropped. They end with the change that's about to be saved, before a reply is worded. So these are only tested:
 - Reading a line, calling the right edit for it, and each reply, including those to `CHAIN`, `GENUS`, `FOLDER`, `LIST` and `COUNT`. src/model.tests compares them with a plain model, and src/main.tests does that for the whole server, across restarts.
 - Ignoring case and hybrid signs, on generated names and on every letter in Unicode that has a case.
-- That a refused edit's draft is discarded, and that a saved change survives crashes and disk faults.
+- That a refused edit leaves nothing behind, and that a saved change survives crashes and disk faults.
 - That a name which an earlier version recorded by `DISPUTE` alone is still known and disputed, that data from before genera gives the same answers, and that a folder which was damaged before there were repairs can be repaired.
 - Sign-in, one connection for each station, and that no token is sent back, logged or saved.
 - That stations get their turns in the order that they asked, and that none is left waiting or told `NONE` while there's a folder for it.
