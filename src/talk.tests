@@ -63,3 +63,29 @@ test "a station that closes while NEXT waits gets no reply, even to half a line 
 test "a browser's request gets no reply" {
   expect pipe(["POST / HTTP/1.1\r\nHost: a\r\n\r\nADD F1"]) == [""]
 }
+
+// ## Any input, cut anywhere
+
+test "wherever input is cut, each line that was begun gets a reply, and only whole ones count" {
+  ending = each("\n", "\r\n")
+  lines = [ann.trim(), "ADD F1 A b ë", "ADD F2 A", " ADD F3 A b cd", "REMOVE F1 "]
+  replies = ["OK ann\n", "OK\n", "ERR bad\n", "OK\n", "OK\n"]
+  waiting_after = [0, 0, 1, 1, 2, 1]
+
+  input = lines.map(line => "{line}{ending}").join("")
+  sent = input.bytes[..each(0..=input.size)]
+  whole_lines = sent.count(byte => byte == '\n')
+  last_reply = if sent.last() is none | some('\n') { "" } else { "ERR unfinished\n" }
+  expect pipe([sent, "{ann}COUNT\n"]) == [
+    replies[..whole_lines].join("") + last_reply,
+    "OK ann\nOK waiting={waiting_after[whole_lines]} held=0 out=0 imaged=0 damaged=0\n",
+  ]
+}
+
+test "an unfinished line is too long exactly when it would be with its newline" {
+  (opening, greeting) = each(("", ""), (ann, "OK ann\n"))
+  size = each(1_022..=1_027)
+  line = "{"a".repeat(size)}{each("", "\r")}"
+  reply = if size > 1_024 { "ERR long" } else { "ERR unfinished" }
+  expect pipe(["{opening}{line}"]) == ["{greeting}{reply}\n"]
+}
