@@ -17,6 +17,7 @@
 11. `SETTLE`, `UNMOVE` and a dispute about one name are never refused for their size.
 12. A folder that has been reported as imaged stays imaged, and is never handed out again.
 13. A damaged folder stays damaged until a curator sends `REPAIRED` for it, and keeps its id and label through the repair.
+14. A line that's unfinished changes nothing.
 
 ## Other rules
 - A folder never goes to a second station, even if the first one breaks down or the folder is repaired. It stays with its station through any disconnect.
@@ -48,3 +49,4 @@
 - A station whose time has run out stays in line for as long as the queue has folders that it can get. So `NEXT 0` may wait for the stations ahead to take theirs.
 - A station has one connection at a time, and a second gets `ERR busy`. A connection that dies without closing keeps its seat and its place in line for a few minutes.
 - A station has one unreported folder at a time, apart from any that a dispute held back while it was out. It gets those again, ahead of the queue, once they're released. If it then has several to report, they come in order of id.
+- A station that closes its sending side while `NEXT` waits gets no more replies, not even `ERR unfinished`. Otherwise anything after the last newline is an unfinished line, even a space. One of over 1,024 bytes, not counting a last CR, gets `ERR long`.

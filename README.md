@@ -72,7 +72,9 @@ No folder goes to two stations, so the others pass over a repaired one. Until it
 
 A listing is `OK n` and then n lines. A change is confirmed only once it's on disk. A refused request changes nothing, and gets `ERR` and a word that src/refusal.stet explains.
 
-The server closes the connection after a failed sign-in, and after `ERR unknown`, `ERR long` (the line is too long), `ERR full` (there are too many clients) or `ERR down` (a change couldn't be saved). After `ERR down` or no reply, the change may or may not have happened, and it's safe to send the request again. If it had happened, `ADD` then gets `ERR exists`, `REMOVE` gets `ERR missing`, and `REPAIRED` gets `ERR undamaged`. But a folder that has been reported as damaged again in the meantime would be marked as repaired again.
+The server closes the connection after a failed sign-in, and after `ERR unknown`, `ERR long` (the line is too long), `ERR unfinished` (see below), `ERR full` (there are too many clients) or `ERR down` (a change couldn't be saved). After `ERR down` or no reply, the change may or may not have happened, and it's safe to send the request again. If it had happened, `ADD` then gets `ERR exists`, `REMOVE` gets `ERR missing`, and `REPAIRED` gets `ERR undamaged`. But a folder that has been reported as damaged again in the meantime would be marked as repaired again.
+
+Every line needs its newline, even the last one in a file that's piped in. If a client closes its sending side partway through a line, that line may have been cut short. So it gets `ERR unfinished` and changes nothing, and the earlier lines are answered as usual.
 
 ## What's proved
 These hold after any series of changes to a herbarium that started empty. They trust the library that stores the data. A request that the rules accept can still fail for lack of memory or disk space, and that none crashes or hangs is only tested.

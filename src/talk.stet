@@ -23,12 +23,10 @@ pub const options: listener.Options = listener.Options {
 }
 
 pub fn handle_connection(edit connection: listener.Connection, tokens: Tokens) {
-  connection.mark_idle()  // A shutdown doesn't wait for a connection that is between requests.
-  line = connection.read_line(max_line_size)
   client = {
-    (role, token) = protocol.parse_sign_in(line)
+    (role, token) = protocol.parse_sign_in(next_line(edit connection))
     tokens.identify(connection.socket, role, token)
-  } catch reason {
+  } catch Refusal(reason) {
     return connection.send("ERR {reason.name}\n")
   }
 
@@ -42,11 +40,17 @@ pub fn handle_connection(edit connection: listener.Connection, tokens: Tokens) {
 }
 
 fn answer_requests(edit connection: listener.Connection, client: Client) {
+  // Every request that's carried out was read from a line that had its newline.
+  claim before protocol.parse(line) { last listener.Connection.read_line returned line }
+  claim before respond(_, _, request) { last protocol.parse returned request }
+
   loop {
-    connection.mark_idle()
-    line = connection.read_line(max_line_size)
-    reply = respond(edit connection, client, protocol.parse(line)) catch e {
+    reply = {
+      request = protocol.parse(next_line(edit connection))
+      respond(edit connection, client, request)
+    } catch e {
       match e {
+        Refusal(:unfinished) => return connection.send("ERR unfinished\n")
         // The client may be speaking another protocol, so its later lines mustn't run as commands.
         Refusal(:unknown) => return connection.send("ERR unknown\n")
         Refusal(reason) => "ERR {reason.name}"
@@ -59,6 +63,19 @@ fn answer_requests(edit connection: listener.Connection, client: Client) {
     }
 
     connection.send("{reply}\n")
+  }
+}
+
+// A line that the client closed in the middle of may have been cut short, so it's refused.
+fn next_line(edit connection: listener.Connection) -> List<u8> {
+  connection.mark_idle()  // A shutdown doesn't wait for a connection that is between requests.
+  connection.read_line(max_line_size) catch :closed {
+    if connection.buffered_size() == 0 { fail listener.EndReason.closed }
+
+    // The listener allows a byte over the limit until the line ends, in case it's a CR.
+    begun = connection.buffered().strip_suffix("\r") else connection.buffered()
+    if begun.size > max_line_size { fail listener.EndReason.too_long }
+    fail Refusal.unfinished
   }
 }
 
