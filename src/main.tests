@@ -709,6 +709,33 @@ test "stations that ask at once get their own repaired folders, and the new one 
   })
 }
 
+// ## Look-alike letters
+
+const mixed_canina = "Rosaceae Rosa \u{441}\u{430}nina"  // Its "ca" is Cyrillic.
+const cyrillic_poa = "\u{420}\u{43e}\u{430}"
+
+test "a name that mixes Latin letters with Greek or Cyrillic ones is refused" {
+  with_server(() => {
+    make_edits(["ADD F1 Rosaceae Rosa canina"])
+    for request in [
+      "ADD F2 {mixed_canina}",
+      "ADD F2 Poaceae {cyrillic_poa} annua",
+      "NAME Rosaceae R\u{3bf}sa canina",
+      "SYNONYM Rosaceae Rosa canina = {mixed_canina}",
+      "MOVE Rosaceae Rosa = {cyrillic_poa}",
+    ] {
+      expect send("ann", request) == "ERR bad"
+    }
+
+    expect send("ann", "CHAIN {mixed_canina}") == "ERR missing"
+    make_edits([
+      "ADD F2 Isoetaceae Isoëtes lacustris",
+      "ADD F3 {cyrillic_poa} {cyrillic_poa} x {cyrillic_poa}",
+    ])
+    expect send("ann", "COUNT") == "OK waiting=3 held=0 out=0 imaged=0 damaged=0"
+  })
+}
+
 // ## Old data
 
 // The last version in which DISPUTE recorded names saved this, after `DISPUTE Rosaceae Rosa alba`
@@ -769,6 +796,36 @@ test "a folder that was damaged before there were repairs can be repaired" {
     expect send("ann", "FOLDER F1") == "OK F1 damaged s1 Poaceae Poa annua = Poaceae Poa annua"
     make_edits(["REPAIRED F1"])
     expect send("s1", "NEXT 0") == "OK F1 Poaceae Poa annua = Poaceae Poa annua"
+  })
+}
+
+// The last version that took mixed names saved this. F1 is a disputed Rosa canina, F2 has the mixed
+// name that looks like it, and F3 is an Acer rubrum whose genus was moved to "-".
+const data_before_mixed_names = embed "data_before_mixed_names/"
+
+test "a saved mixed name takes no more folders, and it and a saved move to - can be put right" {
+  with_server(() => {
+    send_sigterm()
+    for (file, contents) in data_before_mixed_names { write_file("old/{file}", contents) }
+    start(["--listen", "127.0.0.1:8090", "--data", "old"])
+    reconnect("ann")
+    sign_in("s1")
+
+    for (request, reply) in [
+      ("FOLDER F2", "OK F2 waiting - {mixed_canina} = {mixed_canina}"),
+      ("FOLDER F3", "OK F3 waiting - Aceraceae Acer rubrum = - Acer rubrum"),
+      ("DISPUTE {mixed_canina}", "OK"),
+      ("SETTLE {mixed_canina}", "OK"),
+      ("ADD F4 {mixed_canina}", "ERR bad"),
+      ("NAME {mixed_canina}", "ERR bad"),
+      ("SYNONYM {mixed_canina} = Rosaceae Rosa canina", "OK"),
+      ("UNMOVE Aceraceae Acer", "OK"),
+      ("COUNT", "OK waiting=1 held=2 out=0 imaged=0 damaged=0"),
+    ] {
+      expect send("ann", request) == reply
+    }
+
+    expect send("s1", "NEXT 0") == "OK F3 Aceraceae Acer rubrum = Aceraceae Acer rubrum"
   })
 }
 

@@ -1,0 +1,2 @@
+
+793265063 3136 9 2 1853
