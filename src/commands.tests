@@ -309,3 +309,95 @@ test "a list comes a hundred folders at a time" {
   expect request(edit state, "LIST waiting 199") == "OK 1\n200 waiting - A b c = A b c"
   expect request(edit state, "LIST lost") == "ERR bad"
 }
+
+// ## Mixed names
+
+type Kind = latin | greek_or_cyrillic | other_letter | no_letter
+
+// Each character's kind is copied by hand from Unicode's tables.
+table Character | text: Str  | kind: Kind {
+  a             | "a"        | :latin
+  e_diaeresis   | "Ë"        | :latin
+  kelvin        | "\u{212a}" | :latin
+  omicron       | "\u{3bf}"  | :greek_or_cyrillic
+  mu            | "\u{3bc}"  | :greek_or_cyrillic
+  es            | "\u{421}"  | :greek_or_cyrillic
+  micro         | "\u{b5}"   | :other_letter  // It has no script, but is mu once case is ignored.
+  hangul        | "각"       | :other_letter
+  digit         | "1"        | :no_letter
+  hyphen        | "-"        | :no_letter
+  titlo         | "\u{483}"  | :no_letter  // This mark is Cyrillic.
+  subscript     | "\u{345}"  | :no_letter  // This one is an iota once case is ignored.
+}
+
+type Sign = no_sign | joined | small_x | capital_x
+data Word { sign: Sign, first: Character, second: Character? }
+
+fn Word.characters(self) -> List<Character> {
+  if @second is some(second) { [@first, second] } else { [@first] }
+}
+
+fn Word.typed(self) -> Text {
+  sign = match @sign {
+    :no_sign => ""
+    :joined => "×"
+    :small_x => "x "
+    :capital_x => "X "
+  }
+
+  "{sign}{@characters().map(character => character.text).join("")}"
+}
+
+fn typed(words: [Word]) -> Text { words.map(word => word.typed()).join(" ") }
+
+fn has_kind(words: [Word], kind: Kind) -> Bool {
+  words.any(word => word.characters().any(character => character.kind == kind))
+}
+
+fn mixes(words: [Word]) -> Bool {
+  has_kind(words, :latin) and has_kind(words, :greek_or_cyrillic)
+}
+
+test "a name is refused exactly where it's mixed and would be a label or a target" (
+  words: [Word; 3],
+  is_known: Bool,
+) {
+  name = typed(words)
+  var state = state_after(["NAME Z z z"])
+  if is_known { expect request(edit state, "SYNONYM {name} = Z z z") == "OK" }
+
+  for line in ["ADD F1 {name}", "NAME {name}", "SYNONYM Y y y = {name}"] {
+    var draft = copy state
+    expect request(edit draft, line) == if mixes(words) { "ERR bad" } else { "OK" }
+  }
+
+  for subject in ["CHAIN {name}", "GENUS {typed(words[..2])}"] {
+    expect request(edit state, subject).starts_with(if is_known { "OK " } else { "ERR missing" })
+  }
+
+  for line in [
+    "ACCEPT {name}",
+    "DISPUTE {name}",
+    "SETTLE {name}",
+    "DISPUTE {typed(words[..2])}",
+    "SETTLE {typed(words[..2])}",
+    "UNMOVE {typed(words[..2])}",
+  ] {
+    expect request(edit state, line) == if is_known { "OK" } else { "ERR missing" }
+  }
+}
+
+test "a move is refused exactly when the genus's second word and the new family are mixed" (
+  genus: [Word; 2],
+  family: Word,
+) {
+  // The last letter keeps the new family apart from the old.
+  var state = state_after(["SYNONYM {typed(genus)} a = Z z z"])
+  expect request(edit state, "MOVE {typed(genus)} = {family.typed()}나")
+    == if mixes([genus[1], family]) { "ERR bad" } else { "OK" }
+}
+
+test "a folder isn't added under a known mixed name by spelling it another way" {
+  var state = state_after(["SYNONYM A b \u{3bc} = A b c"])
+  expect request(edit state, "ADD F1 A b \u{b5}") == "ERR bad"
+}

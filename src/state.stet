@@ -83,6 +83,11 @@ pub fn State.add_folder(edit self, id: Str, label: Name) {
       and @folders.row(id)?.stage == some(:waiting)
   }
 
+  // No folder is added under a name that would be shown as mixed.
+  claim if succeeds {
+    @taxonomy.spelling_of(label.key) is some(shown) and not names.is_mixed(shown)
+  }
+
   claim @folders.differs_only_at(before.folders, id)
   claim @taxonomy.adds_names(before.taxonomy, [label])
   claim @taxonomy.has_same_links(before.taxonomy) and @taxonomy.has_same_disputes(before.taxonomy)
