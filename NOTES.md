@@ -18,6 +18,7 @@
 12. A folder that has been reported as imaged stays imaged, and is never handed out again.
 13. A damaged folder stays damaged until a curator sends `REPAIRED` for it, and keeps its id and label through the repair.
 14. A line that's unfinished changes nothing.
+15. No folder is added under a mixed name, whether as it's typed or as it's already spelled.
 
 ## Other rules
 - A folder never goes to a second station, even if the first one breaks down or the folder is repaired. It stays with its station through any disconnect.
@@ -33,6 +34,8 @@
 - Names that differ only in case or hybrid signs are the same name. Every reply shows it as `NAME` last spelled it, or else as it was first spelled, also for a folder that's out or reported.
 - Accents count, so `Isoetes` and `Isoëtes` are two names. An accented letter sorts after the plain one and before the next, so `ë` comes between `ez` and `f`. Outside the Latin alphabet the accent sorts ahead of any letter, so `ά` comes between `α` and `αα`. Letters such as `ø`, `ł` and `æ`, which Unicode doesn't split into a letter and an accent, come after `z`.
 - Case follows Unicode's default rules, which pair `I` with `i`. So the Turkish `ı` is a letter apart from both.
+- Only letters make a name mixed, so a Cyrillic combining mark doesn't. Nor does the micro sign `µ`, which has no script, though it's the same letter as the Greek `μ` once case is ignored.
+- Rule 15 is about a folder's label. Its chain can still lead to a mixed name, by a link or a move that's already saved, or by a `MOVE` in which only an epithet clashes with the new family. `SYNONYM` records its first name even if that's mixed.
 - `ADD`, `SYNONYM` and `NAME` record any name that's new, with no dispute of its own. It's accepted unless its genus is moved. `SYNONYM` does so because a synonym table is often loaded before its folders.
 - A move records a name in the new family only when a chain needs it. So it records none for a name that has a link of its own, even one that's new in that `SYNONYM`, and a genus can be moved to a family in which it's still unknown.
 - A name that a move records takes its family as `MOVE` spelled it, and its other words as the old name is then spelled. Respelling the old name later doesn't respell the new one.

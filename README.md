@@ -66,6 +66,8 @@ A name is *known* once `ADD`, `SYNONYM` or `NAME` has recorded it, or a move has
 
 Accents count, and an `x` that's joined to its word is a letter. So if `Isoetes` and `Isoëtes` are both in use, or `xpiperita` and `×piperita`, they're two names. A dispute about one doesn't hold the other's folders until a curator makes the other a synonym of it.
 
+A name is *mixed* if its words, taken together, have both a Latin letter and a Greek or Cyrillic one, as a scanned label's may. Hybrid signs aren't letters. `ADD` and `NAME` of a mixed name get `ERR bad`, even if it's known. So does `SYNONYM` if its second name is mixed, and `MOVE` if the genus's second word and the new family are. One that's already saved can still be looked up, disputed, or made a synonym of the right name. Other look-alikes aren't caught, such as `1` for `l`, `rn` for `m`, a letter from another script, or a name that's Cyrillic throughout.
+
 A move gets `ERR cycle` if it leads back to its own family, directly or through other moves, or would make any name's chain loop. A genus can be any size, but an edit to one is saved as a single change, and every client waits for it. That takes under a second for 5,000 names and 20,000 folders, and more time and memory in proportion.
 
 No folder goes to two stations, so the others pass over a repaired one. Until it's handed out again, it's `waiting` or `held`, its line still shows its station, and a report changes nothing. After that it can be reported as imaged, or as damaged again.

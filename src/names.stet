@@ -34,7 +34,8 @@ pub fn in_family(name: Name, family: Family) -> Name {
 }
 
 // Whether a spelling has both a Latin letter and a Greek or Cyrillic one. Many of those look alike,
-// so it may pass for another name. Don't ask this of a key, since dropping case can change a script.
+// so it may pass for another name. Don't ask this of a key, since dropping case can change a
+// script.
 pub fn is_mixed(spelling: Str) -> Bool {
   scripts = spelling.char_list().filter(unicode.is_letter).map(unicode.script)
   scripts.has(:latin) and (scripts.has(:greek) or scripts.has(:cyrillic))

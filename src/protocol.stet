@@ -46,14 +46,15 @@ pub fn parse(line: [u8]) -> Request {
   match command.upper_ascii() {
     "ADD" => {
       id = arguments.first() else fail Refusal.bad
-      :edit_herbarium(:add(parse_id(id), parse_name(arguments[1..])))
+      :edit_herbarium(:add(parse_id(id), parse_unmixed_name(arguments[1..])))
     }
     "REMOVE" => :edit_herbarium(:remove(parse_only_id(arguments)))
     "REPAIRED" => :edit_herbarium(:repair(parse_only_id(arguments)))
-    "NAME" => :edit_herbarium(:name(parse_name(arguments)))
+    "NAME" => :edit_herbarium(:name(parse_unmixed_name(arguments)))
     "SYNONYM" => {
       at = arguments.find("=") else fail Refusal.bad
-      :edit_herbarium(:synonym(parse_name(arguments[..at]), parse_name(arguments[at + 1..])))
+      target = parse_unmixed_name(arguments[at + 1..])
+      :edit_herbarium(:synonym(parse_name(arguments[..at]), target))
     }
     "ACCEPT" => :edit_herbarium(:accept(parse_name(arguments).key))
     "DISPUTE" => match names.parse_genus(arguments) {
@@ -66,8 +67,11 @@ pub fn parse(line: [u8]) -> Request {
     }
     "MOVE" => {
       at = arguments.find("=") else fail Refusal.bad
+      genus = parse_genus(arguments[..at])
       family = names.parse_family(arguments[at + 1..]) else fail Refusal.bad
-      :edit_herbarium(:move(parse_genus(arguments[..at]), family))
+      second_word = arguments[at - 1]
+      if names.is_mixed("{family.spelling} {second_word}") { fail Refusal.bad }
+      :edit_herbarium(:move(genus, family))
     }
     "UNMOVE" => :edit_herbarium(:unmove(parse_genus(arguments)))
     "CHAIN" => :query(:chain(parse_name(arguments).key))
@@ -104,5 +108,13 @@ fn parse_only_id(words: [Str]) -> FolderId {
 }
 
 fn parse_name(words: [Str]) -> Name { names.parse(words) else fail Refusal.bad }
+
+// For a name that folders would go under. A mixed one is read anywhere else, so that a curator can
+// put right one that's saved.
+fn parse_unmixed_name(words: [Str]) -> Name {
+  name = parse_name(words)
+  if names.is_mixed(name.spelling) { fail Refusal.bad }
+  name
+}
 
 fn parse_genus(words: [Str]) -> Genus { names.parse_genus(words) else fail Refusal.bad }

@@ -1,7 +1,7 @@
 // Why a request was refused. The client gets "ERR" and the case's name, and nothing has changed.
 pub type Refusal =
   | unknown     // There's no such command.
-  | bad         // An argument is missing, extra or malformed.
+  | bad         // An argument is missing, extra or malformed, or a name mixes alphabets.
   | exists      // A folder already has that id.
   | denied      // The client hasn't signed in, or the command isn't for its role.
   | busy        // The station is already connected, or the address has tried too many tokens.

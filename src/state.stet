@@ -75,7 +75,9 @@ pub proof fn nothing_is_filed_in_moved_genus(state: State, key: Key, id: Text) {
 pub fn State.add_folder(edit self, id: Str, label: Name) {
   spec before = old self
   claim if succeeds and before.is_valid() { @is_valid() }
-  claim if before.folders.row(id) is not none {
+  claim if names.is_mixed(before.taxonomy.spelling_of(label.key) else label.spelling) {
+    fails :bad
+  } else if before.folders.row(id) is not none {
     fails :exists
   } else {
     (if @is_crowded(label.key) { fails :crowded } else { succeeds })
@@ -93,7 +95,11 @@ pub fn State.add_folder(edit self, id: Str, label: Name) {
   claim @taxonomy.has_same_links(before.taxonomy) and @taxonomy.has_same_disputes(before.taxonomy)
 
   @taxonomy.record(label)
-  @folders.add(id, label.key, @taxonomy.entry(label.key).filing)
+  entry = @taxonomy.entry(label.key)
+
+  // A name that's known as mixed can be typed so that it isn't, with a micro sign for a Greek mu.
+  if names.is_mixed(entry.spelling) { fail Refusal.bad }
+  @folders.add(id, label.key, entry.filing)
   @check_quotas(label.key)
 }
 
