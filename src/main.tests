@@ -538,6 +538,18 @@ test "a request about a genus is refused if it's malformed, a station's edit, or
   })
 }
 
+test "a move to a family with no letter is refused, and leaves the move that was there" {
+  with_server(() => {
+    make_edits(["ADD F1 Aceraceae Acer rubrum", "MOVE Aceraceae Acer = Sapindaceae"])
+    for family in ["-", "x -", "12."] {
+      expect send("ann", "MOVE Aceraceae Acer = {family}") == "ERR bad"
+    }
+
+    expect send("ann", "GENUS Aceraceae Acer") == "OK moved=Sapindaceae disputed=no"
+    make_edits(["MOVE Aceraceae Acer = Indet.", "ADD F2 Poaceae Poa -"])
+  })
+}
+
 test "when two curators' edits would make a loop with a move, one is refused" {
   other = each("MOVE B g = A", "SYNONYM B g a = A g a")
   with_server(() => {
@@ -814,6 +826,8 @@ test "a saved mixed name takes no more folders, and it and a saved move to - can
     for (request, reply) in [
       ("FOLDER F2", "OK F2 waiting - {mixed_canina} = {mixed_canina}"),
       ("FOLDER F3", "OK F3 waiting - Aceraceae Acer rubrum = - Acer rubrum"),
+      ("MOVE Aceraceae Acer = -", "ERR bad"),
+      ("ACCEPT Aceraceae Acer rubrum", "ERR moved"),
       ("DISPUTE {mixed_canina}", "OK"),
       ("SETTLE {mixed_canina}", "OK"),
       ("ADD F4 {mixed_canina}", "ERR bad"),
