@@ -310,7 +310,7 @@ test "a list comes a hundred folders at a time" {
   expect request(edit state, "LIST lost") == "ERR bad"
 }
 
-// ## Mixed names
+// ## A name's letters
 
 type Kind = latin | greek_or_cyrillic | other_letter | no_letter
 
@@ -395,6 +395,17 @@ test "a move is refused exactly when the genus's second word and the new family 
   var state = state_after(["SYNONYM {typed(genus)} a = Z z z"])
   expect request(edit state, "MOVE {typed(genus)} = {family.typed()}나")
     == if mixes([genus[1], family]) { "ERR bad" } else { "OK" }
+}
+
+test "a move needs a letter in its family, so GENUS never shows one as it shows none" (
+  family: Word,
+) {
+  var state = state_after(["NAME Z 1 z"])
+  unmoved = request(edit state, "GENUS Z 1")
+  has_letter = family.characters().any(character => character.kind is not :no_letter)
+  expect request(edit state, "MOVE Z 1 = {family.typed()}")
+    == if has_letter { "OK" } else { "ERR bad" }
+  expect (request(edit state, "GENUS Z 1") == unmoved) == not has_letter
 }
 
 test "a folder isn't added under a known mixed name by spelling it another way" {
