@@ -47,7 +47,7 @@
 - Only `SETTLE` closes a dispute, and a genus's dispute is separate from those of its names. Linking, accepting, moving or unmoving neither closes one nor copies it.
 - An accepted name can have 10,000 names under it, counting itself, and 25,000 folders, counting those that are done. An edit that would pass either gets `ERR crowded`. That includes `MOVE`, and `NAME` of a new name in a moved genus. A move that would also make a loop gets `ERR cycle`.
 - A genus has no quota of its own, so only the machine's memory and disk limit an edit to one.
-- `GENUS` shows a move to a family that's spelled `-` just as it shows no move.
+- A saved move to a family with no letter stays until `UNMOVE` or another `MOVE`. `GENUS` shows one to `-` just as it shows no move.
 - Stations are served in the order that they asked: one gets a new folder only when each station ahead of it has one. It doesn't wait for them if its next folder is a repaired one, which they can't have. One that disconnects, or closes its sending side while it waits, loses its place.
 - A station whose time has run out stays in line for as long as the queue has folders that it can get. So `NEXT 0` may wait for the stations ahead to take theirs.
 - A station has one connection at a time, and a second gets `ERR busy`. A connection that dies without closing keeps its seat and its place in line for a few minutes.

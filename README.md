@@ -52,7 +52,7 @@ A request is one line of UTF-8, of up to 1,024 bytes. The first is `CURATOR toke
 | Curator | `NAME name` | Records a name that's new. One that's known is shown from now on as it's spelled here, which can only change such things as its case and hybrid signs |
 | Curator | `SYNONYM name = name` | Makes the first name a synonym of the second, in place of any link that it had |
 | Curator | `ACCEPT name` | Makes a name accepted again. A name in a moved genus gets `ERR moved` |
-| Curator | `MOVE genus = family` | Makes each name in the genus a synonym of the same genus and epithet in that family, in place of any move that it had. That covers names that are recorded later, but a link from `SYNONYM` wins over it |
+| Curator | `MOVE genus = family` | Makes each name in the genus a synonym of the same genus and epithet in that family, in place of any move that it had. That covers names that are recorded later, but a link from `SYNONYM` wins over it. A family with no letter in it, such as `-`, gets `ERR bad` |
 | Curator | `UNMOVE genus` | Ends its move, if it has one. Names with no link of their own are accepted again, and those that the move recorded stay known |
 | Curator | `DISPUTE name`, `SETTLE name` | Opens or closes a dispute about a known name. Any other name gets `ERR missing` |
 | Curator | `DISPUTE genus`, `SETTLE genus` | Opens or closes a dispute about a whole genus, which covers names that are recorded later. It's separate from the names' own disputes |

@@ -403,9 +403,10 @@ test "a move needs a letter in its family, so GENUS never shows one as it shows 
   var state = state_after(["NAME Z 1 z"])
   unmoved = request(edit state, "GENUS Z 1")
   has_letter = family.characters().any(character => character.kind is not :no_letter)
+  is_family = has_letter and not mixes([family])
   expect request(edit state, "MOVE Z 1 = {family.typed()}")
-    == if has_letter { "OK" } else { "ERR bad" }
-  expect (request(edit state, "GENUS Z 1") == unmoved) == not has_letter
+    == if is_family { "OK" } else { "ERR bad" }
+  expect (request(edit state, "GENUS Z 1") == unmoved) == not is_family
 }
 
 test "a folder isn't added under a known mixed name by spelling it another way" {
