@@ -16,13 +16,13 @@ def token(name):
     return f"the-secret-token-of-{name}"
 
 
-def start_server():
+def start_server(**settings):
     tokens = {
         "CURATORS": f"ann:{token('ann')}",
         "STATIONS": ",".join(f"{name}:{token(name)}" for name in STATIONS),
     }
     command = [os.environ["PROGRAM"], "--listen", f"127.0.0.1:{PORT}"]
-    server = subprocess.Popen(command, env=os.environ | tokens, stdout=subprocess.PIPE)
+    server = subprocess.Popen(command, env=os.environ | tokens | settings, stdout=subprocess.PIPE)
     assert server.stdout.readline().startswith(b"listening"), "the server didn't start"
     return server
 
