@@ -1,4 +1,5 @@
 // These tests run the real main on a simulated network, disk and clock.
+import runtime
 import tasks
 import server/scenarios {
   checkpoint, close, count_files_containing, kill, power_loss, send_sigterm, set_disk_fault, start,
@@ -1070,6 +1071,32 @@ test "a folder isn't sent while the disk is full" {
 
     set_disk_fault(:ok)
     expect send("s2", "NEXT") == "OK F1 A b c = A b c"
+  })
+}
+
+// ## Full memory
+// A scene's memory can only be said to be short. test/full_memory.py really fills it.
+
+test "while memory is short, disputes, hand-outs and reports work, and nothing is added" {
+  subject = each("A b c", "A b")
+  with_server(() => {
+    sign_in("s1")
+    for number in 1..=3 { make_edits(["ADD F{number} A b c"]) }
+    runtime.simulate_memory_shortage(true)
+
+    for request in ["ADD F4 A b c", "NAME D e f", "SYNONYM D e f = A b c", "MOVE A b = D"] {
+      since = checkpoint()
+      expect send("ann", request) == "ERR down"
+      expect since.was_logged("can't save a change: memory is full")
+      reconnect("ann")
+    }
+
+    expect send("ann", "ADD F1 A b c") == "ERR exists"
+    make_edits(["DISPUTE {subject}"])
+    expect send("s1", "NEXT 0") == "NONE"
+    make_edits(["SETTLE {subject}", "REMOVE F3"])
+    expect send("s1", "NEXT 0") == "OK F1 A b c = A b c" and send("s1", "IMAGED F1") == "OK"
+    expect send("ann", "COUNT") == "OK waiting=1 held=0 out=0 imaged=1 damaged=0"
   })
 }
 

@@ -1,20 +1,22 @@
 #!/usr/bin/env python3
-"""Fills the built server's memory with folders, and then opens and closes disputes."""
+"""Fills the built server's memory with folders and names, and then opens and closes disputes."""
 from concurrent.futures import ThreadPoolExecutor
 from itertools import count
 
-from harness import STATIONS, Client, edit_in_parallel, start_server
+from harness import STATIONS, Client, edit_in_parallel, long_name, start_server
 
 MEMORY = "30M"
+FOLDERS = 100  # the most that a dispute may affect, and still have to work on a full server
 
 
 def add_until_full(prefix):
-    curator = Client()
-    for number in count():
-        reply = curator.ask(f"ADD {prefix}{number} Poaceae Poa e{prefix}{number}")
-        if reply != "OK":
-            assert reply == "ERR down", f"a full server gave {reply!r}"
-            return
+    for request in ["ADD {0} Poaceae Poa {0}", "NAME Poaceae Bromus {0}", "SYNONYM P p {0} = Q q {0}"]:
+        curator = Client()
+        for number in count():
+            reply = curator.ask(request.format(f"{prefix}{number}"))
+            if reply != "OK":
+                assert reply == "ERR down", f"a full server gave {reply!r}"
+                break
 
 
 def fill_memory(prefix):
@@ -24,11 +26,38 @@ def fill_memory(prefix):
     add_until_full(prefix)
 
 
+def add_folders(prefix, labels):
+    edit_in_parallel([f"ADD {prefix}{number:062} {label}" for number, label in enumerate(labels)], 10)
+
+
+def add_groups(prefix, word):
+    """Adds FOLDERS folders under a name, in a genus, and under a name's synonyms. Returns all three."""
+    name, genus, accepted = f"T{word} a{word} {word}", f"T{word} b{word}", f"T{word} c{word} {word}"
+    synonyms = [f"T{word} d{word} {number}{word}" for number in range(FOLDERS)]
+    add_folders(f"{prefix}a", [name] * FOLDERS)
+    add_folders(f"{prefix}b", [f"{genus} {number}{word}" for number in range(FOLDERS)])
+    add_folders(f"{prefix}c", synonyms)
+    edit_in_parallel([f"SYNONYM {synonym} = {accepted}" for synonym in synonyms], 10)
+    return [name, genus, accepted]
+
+
+def count_held():
+    return int(Client().ask("COUNT").split()[2].removeprefix("held="))
+
+
+def check_each(command, subjects, newly_held):
+    for subject in subjects:
+        before = count_held()
+        Client().expect(f"{command} {subject}")
+        assert count_held() == before + newly_held, f"{command} {subject} missed some folders"
+
+
 server = start_server(STET_MEMORY=MEMORY)
 try:
     Client().expect("ADD A1 Aceraceae Acer rubrum")
     edit_in_parallel([f"ADD B{number} Betulaceae Betula nana" for number in range(10, 40)], 10)
     Client().expect("DISPUTE Betulaceae Betula")
+    subjects = add_groups("S", "short") + add_groups("L", long_name(0).split()[0][2:])
 
     fill_memory("F")
     curator, station = Client(), Client("STATION", STATIONS[0])
@@ -36,10 +65,16 @@ try:
     curator.expect("SETTLE Betulaceae Betula")
     station.expect("NEXT 0", "OK B10 Betulaceae Betula nana = Betulaceae Betula nana")
     station.expect("IMAGED B10")
+    check_each("DISPUTE", subjects, FOLDERS)
+    fill_memory("G")
+    check_each("SETTLE", subjects, -FOLDERS)
 
     server.kill()
     server.wait()
     server = start_server(STET_MEMORY=MEMORY)
     Client().expect("FOLDER A1", "OK A1 held - Aceraceae Acer rubrum = Aceraceae Acer rubrum")
+    fill_memory("H")
+    check_each("DISPUTE", subjects, FOLDERS)
+    check_each("SETTLE", subjects, -FOLDERS)
 finally:
     server.kill()
