@@ -2,6 +2,7 @@
 
 ## Open questions
 1. Should a repaired folder be able to go to another station? The ticket for `REPAIRED` sends it out "in its place in the usual order", which could mean to whichever station asks next. But SPEC.md says that no folder goes to two stations, and the ticket doesn't lift that. So it only goes back to the station that reported the damage, and the others pass over it. If that station is retired, the folder stays `waiting` until one signs in under the same name.
+2. Is it right that a full server holds fewer folders than it did? The store only lets the smallest changes through once it's full, so a dispute over 100 folders needs memory that's kept free for it. `ADD` therefore stops at about 52,000 folders with `STET_MEMORY=30M`, and not 66,000, and at about 199,000 with `100M`, and not 223,000. Data that an earlier version filled to its limit has no such room, so until it's given more memory, a dispute over more than a few dozen folders may fail.
 
 ## Rules that must always hold
 1. No folder goes to two stations, even after a repair.
@@ -36,6 +37,7 @@
 - Case follows Unicode's default rules, which pair `I` with `i`. So the Turkish `ı` is a letter apart from both.
 - Only letters make a name mixed, so a Cyrillic combining mark doesn't. Nor does the micro sign `µ`, which has no script, though it's the same letter as the Greek `μ` once case is ignored.
 - Rule 15 is about a folder's label. Its chain can still lead to a mixed name, by a link or a move that's already saved, or by a `MOVE` in which only an epithet clashes with the new family. `SYNONYM` records its first name even if that's mixed.
+- On a full server, a request that would be refused anyway gets its usual reply, such as `ERR exists`. A dispute over more than 100 folders is still tried, since rule 11 doesn't let its size refuse it.
 - `ADD`, `SYNONYM` and `NAME` record any name that's new, with no dispute of its own. It's accepted unless its genus is moved. `SYNONYM` does so because a synonym table is often loaded before its folders.
 - A move records a name in the new family only when a chain needs it. So it records none for a name that has a link of its own, even one that's new in that `SYNONYM`, and a genus can be moved to a family in which it's still unknown.
 - A name that a move records takes its family as `MOVE` spelled it, and its other words as the old name is then spelled. Respelling the old name later doesn't respell the new one.

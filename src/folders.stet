@@ -155,6 +155,8 @@ pub spec fn Folders.differs_only_in_stage_of(self, before: Folders, id: Text) ->
 
 pub fn Folders.folder(self, id: Str) -> Folder { @rows.get(id) else fail Refusal.missing }
 
+pub fn Folders.size(self) -> Size { @rows.size() }
+
 pub fn Folders.count(self, status: Status) -> Int { @rows.count_by(it => it.status, status.name) }
 
 // The folders that are filed under an accepted name, at any stage.

@@ -1075,12 +1075,10 @@ test "a folder isn't sent while the disk is full" {
 }
 
 // ## Full memory
-// A scene's memory can only be said to be short. test/full_memory.py really fills it.
+// A scene can only have its memory run out altogether. test/full_memory.py fills it by degrees.
 
-test "while memory is short, disputes, hand-outs and reports work, and nothing is added" {
-  subject = each("A b c", "A b")
+test "once memory has run out, nothing is added, and the log says why" {
   with_server(() => {
-    sign_in("s1")
     for number in 1..=3 { make_edits(["ADD F{number} A b c"]) }
     runtime.simulate_memory_shortage(true)
 
@@ -1092,11 +1090,8 @@ test "while memory is short, disputes, hand-outs and reports work, and nothing i
     }
 
     expect send("ann", "ADD F1 A b c") == "ERR exists"
-    make_edits(["DISPUTE {subject}"])
-    expect send("s1", "NEXT 0") == "NONE"
-    make_edits(["SETTLE {subject}", "REMOVE F3"])
-    expect send("s1", "NEXT 0") == "OK F1 A b c = A b c" and send("s1", "IMAGED F1") == "OK"
-    expect send("ann", "COUNT") == "OK waiting=1 held=0 out=0 imaged=1 damaged=0"
+    make_edits(["DISPUTE A b c", "REMOVE F3"])
+    expect send("ann", "COUNT") == "OK waiting=0 held=2 out=0 imaged=0 damaged=0"
   })
 }
 

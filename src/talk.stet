@@ -2,17 +2,22 @@
 import error
 import net
 import tasks
+import server/config
 import server/listener
 import server/rules
 import server/saved_state
 import ./access { Client, Seats, Tokens }
 import ./commands
-import ./protocol { Request }
+import ./protocol { Edit, Request }
 import ./refusal { Refusal }
 import ./state { database, State }
 import ./waiting
 
 const max_line_size = 1_024
+
+// Enough memory to work out and save a dispute over 100 folders, each with a name of the longest
+// kind, even in a server of 30 MB. test/full_memory.py tries that.
+const room_for_disputes = 3 << 20
 
 pub const options: listener.Options = listener.Options {
   request_read_timeout: 30s,
@@ -94,7 +99,7 @@ fn respond(edit connection: listener.Connection, client: Client, request: Reques
     :query(query) => commands.answer(database.state(), query)
     :edit_herbarium(change) => {
       client.check_role(:curator)
-      database.change(rules.no_caller(), (state, _) => commands.apply(edit state, change))
+      save_edit(change)
       waiting.wake_stations()
       "OK"
     }
@@ -108,6 +113,23 @@ fn respond(edit connection: listener.Connection, client: Client, request: Reques
       "OK"
     }
   }
+}
+
+// A dispute has to work when memory is full, or its folders would go out. The store then only lets
+// the smallest changes through, so folders and names are refused before it gets that far.
+fn save_edit(change: Edit) {
+  has_room = config.has_memory_for_growth(room_for_disputes)
+  database.change(rules.no_caller(), (state, tx) => {
+    if change is :dispute(_) | :settle(_) | :dispute_genus(_) | :settle_genus(_) {
+      tx.allow_when_full()
+    }
+
+    size_before = state.size()
+    commands.apply(edit state, change)
+    if state.size() > size_before and not has_room {
+      fail error.new(507, "memory is full, so nothing was saved")
+    }
+  })
 }
 
 pub fn send_goodbye(socket: net.Conn, reason: listener.EndReason) {
