@@ -722,6 +722,40 @@ test "stations that ask at once get their own repaired folders, and the new one 
   })
 }
 
+// ## Stranded folders
+
+// Restarts the server with just these stations, and returns what it logs about stranded folders.
+fn restart_with_stations(names: [Text]) -> List<Text> {
+  send_sigterm()
+  since = checkpoint()
+  start(["STATIONS={token_list(names)}"])
+  reconnect("ann")
+  since.log_lines().filter(line => line.contains("stranded"))
+}
+
+test "the log says when renaming a station strands its folders, and the old name frees them" {
+  with_server(() => {
+    sign_in("s1")
+    for number in 1..=3 { make_edits(["ADD F{number} Poaceae Poa annua"]) }
+    expect send("s1", "NEXT 0").starts_with("OK F1 ") and send("s1", "IMAGED F1") == "OK"
+    damage("F2")
+    expect send("s1", "NEXT 0").starts_with("OK F3 ")
+    make_edits(["REPAIRED F2"])
+
+    expect restart_with_stations(["S1"]) == ["stranded station=s1 folders=2"]
+    expect send("S1", "STATION {token("S1")}") == "OK S1"
+    expect send("S1", "NEXT 0") == "NONE" and send("S1", "IMAGED F3") == "ERR unsent"
+
+    expect restart_with_stations(["s1"]).is_empty()
+    reconnect("s1")
+    for id in ["F3", "F2"] {
+      expect send("s1", "NEXT 0").starts_with("OK {id} ") and send("s1", "IMAGED {id}") == "OK"
+    }
+
+    expect restart_with_stations(["S1"]).is_empty()
+  })
+}
+
 // ## Look-alike letters
 
 const mixed_canina = "Rosaceae Rosa \u{441}\u{430}nina"  // Its "ca" is Cyrillic.
