@@ -5,7 +5,7 @@ import server/scenarios {
   checkpoint, close, count_files_containing, kill, power_loss, send_sigterm, set_disk_fault, start,
   wait, write_bytes, write_file,
 }
-import ./model { opening_steps, Model, Outcome, Plant, Step }
+import ./model { opening_steps, Model, Outcome, Plant, Station, Step }
 
 with scenarios
 
@@ -756,6 +756,19 @@ test "the log says when renaming a station strands its folders, and the old name
   })
 }
 
+test "the log shows a stranded station's name as it was given, even if a curator now has it" {
+  name = each("bo", "north@kew", "a=b\\c", "n".repeat(255))
+  with_server(() => {
+    send_sigterm()
+    start(["STATIONS={name}:{token("s1")}"])
+    reconnect("ann")
+    make_edits(["ADD F1 A b c"])
+    expect send("s1", "STATION {token("s1")}") == "OK {name}"
+    expect send("s1", "NEXT 0") == "OK F1 A b c = A b c"
+    expect restart_with_stations(["s1"]) == ["stranded station={name} folders=1"]
+  })
+}
+
 // ## Look-alike letters
 
 const mixed_canina = "Rosaceae Rosa \u{441}\u{430}nina"  // Its "ca" is Cyrillic.
@@ -1177,6 +1190,33 @@ test "the server agrees with the model, however often it's restarted" (
 
       expect view_of_server(model) == view_of_model(model)
     }
+  })
+}
+
+type Steps = List<Step> where it.size <= 12
+
+test "whichever stations are left out, the log counts each folder that only they could finish" (
+  labels: [Plant; 5],
+  outcome: Outcome,
+  steps: Steps,
+  is_kept: [Bool; 2],
+) {
+  // Random steps seldom repair the one damaged folder.
+  repairs: List<Step> = each<List<Step>>([], [:repair(4)])
+  with_server(() => {
+    model = model_after(opening_steps(labels, outcome) + repairs + steps)
+    var kept: List<Text> = ["s3"], warnings = List<Text>()
+    for at, station in Station.all {
+      count = model.unfinished_count(station)
+      if is_kept[at] {
+        kept.push(station.name)
+      } else if count > 0 {
+        warnings.push("stranded station={station.name} folders={count}")
+      }
+    }
+
+    expect restart_with_stations(kept).sorted() == warnings
+    expect view_of_server(model) == view_of_model(model)
   })
 }
 

@@ -268,6 +268,11 @@ fn Model.with_status(self, status: Str) -> List<Slot> {
   @folders.keys().sorted().filter(slot => @status(slot) == status)
 }
 
+// Counts a station's folders that are out, or repaired and not yet out again.
+pub fn Model.unfinished_count(self, station: Station) -> Int {
+  @folders.count((_, folder) => folder.station == station and (folder.outcome is none or folder.is_repaired))
+}
+
 fn Model.names_of(self, slot: Slot) -> Text {
   "{@spellings[@folders[slot].label]} = {@spellings[@accepted(slot)]}"
 }
