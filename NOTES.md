@@ -1,11 +1,10 @@
 # Notes
 
 ## Open questions
-1. Should a repaired folder be able to go to another station? The ticket for `REPAIRED` sends it out "in its place in the usual order", which could mean to whichever station asks next. But SPEC.md says that no folder goes to two stations, and the ticket doesn't lift that. So it only goes back to the station that reported the damage, and the others pass over it. If that station is retired, the folder stays `waiting` until one signs in under the same name.
-2. Is it right that a full server holds fewer folders than it did? The store only lets the smallest changes through once it's full, so a dispute over 100 folders needs memory that's kept free for it. `ADD` therefore stops at about 52,000 folders with `STET_MEMORY=30M`, and not 66,000, and at about 199,000 with `100M`, and not 223,000. Data that an earlier version filled to its limit has no such room, so until it's given more memory, a dispute over more than a few dozen folders may fail.
+1. Is it right that a full server holds fewer folders than it did? The store only lets the smallest changes through once it's full, so a dispute over 100 folders needs memory that's kept free for it. `ADD` therefore stops at about 52,000 folders with `STET_MEMORY=30M`, and not 66,000, and at about 199,000 with `100M`, and not 223,000. Data that an earlier version filled to its limit has no such room, so until it's given more memory, a dispute over more than a few dozen folders may fail.
 
 ## Rules that must always hold
-1. No folder goes to two stations, even after a repair.
+1. No folder goes to two stations, even after a repair or a renaming.
 2. Following synonyms and moves from any name ends at one accepted name. An edit that would make a loop is refused.
 3. No station is given a folder whose chain passes through a disputed name or genus, however that name has been respelled. Closing the last such dispute lets the folder go.
 4. The folder that leaves the queue is the first by accepted family, genus and epithet, whatever their case or hybrid signs. Only another station's repaired folders are passed over, to keep rule 1.
@@ -22,7 +21,8 @@
 15. No folder is added under a mixed name, whether as it's typed or as it's already spelled.
 
 ## Other rules
-- A folder never goes to a second station, even if the first one breaks down or the folder is repaired. It stays with its station through any disconnect.
+- A folder never goes to a second station, even if the first one breaks down or the folder is repaired. It stays with its station through any disconnect. If that station is retired, the folder is stuck until one signs in under the same name.
+- The count of a station's stranded folders includes those that a dispute holds back. It leaves out damaged ones, so one that's repaired later is only logged at the next start.
 - A repaired folder takes its place among the waiting folders that its station can get, by its accepted name as that then stands, and a dispute holds it back as usual. A folder can be damaged and repaired any number of times.
 - Until a repaired folder is handed out again, a report changes nothing, and gets the reply that it got while the folder was damaged. `REMOVE` of it gets `ERR taken`, since it has been handed out.
 - `REPAIRED` of a folder whose status isn't `damaged` gets `ERR undamaged`, even if it has just been repaired.

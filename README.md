@@ -72,6 +72,8 @@ A move gets `ERR cycle` if it leads back to its own family, directly or through 
 
 No folder goes to two stations, so the others pass over a repaired one. Until it's handed out again, it's `waiting` or `held`, its line still shows its station, and a report changes nothing. After that it can be reported as imaged, or as damaged again.
 
+So a station that's renamed or removed in `STATIONS`, even by a change of case, strands any folders that it has out, or that are repaired and not yet out again. As the server starts, it logs `stranded station=NAME folders=N` for each such station, and then runs as usual. Putting the name back frees them.
+
 A listing is `OK n` and then n lines. A change is confirmed only once it's on disk. A refused request changes nothing, and gets `ERR` and a word that src/refusal.stet explains.
 
 The server closes the connection after a failed sign-in, and after `ERR unknown`, `ERR long` (the line is too long), `ERR unfinished` (see below), `ERR full` (there are too many clients) or `ERR down` (a change couldn't be saved). After `ERR down` or no reply, the change may or may not have happened, and it's safe to send the request again. If it had happened, `ADD` then gets `ERR exists`, `REMOVE` gets `ERR missing`, and `REPAIRED` gets `ERR undamaged`. But a folder that has been reported as damaged again in the meantime would be marked as repaired again.

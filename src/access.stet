@@ -32,6 +32,8 @@ fn is_word(name: Str) -> Bool {
   not name.is_empty() and name.bytes.all(byte => byte is '!'..='~')
 }
 
+pub fn Tokens.has_station(self, name: Str) -> Bool { @stations.has(name) }
+
 pub fn Tokens.identify(self, socket: net.Conn, role: Role, token: Str) -> Client {
   tokens = match role {
     :curator => @curators

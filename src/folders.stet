@@ -159,6 +159,17 @@ pub fn Folders.size(self) -> Size { @rows.size() }
 
 pub fn Folders.count(self, status: Status) -> Int { @rows.count_by(it => it.status, status.name) }
 
+// Counts the folders that each station has yet to finish, and no other can. It reads every row,
+// since the indexes by station leave out those that a dispute holds back.
+pub fn Folders.count_unfinished(self) -> Map<Text, Int> {
+  var counts = Map<Text, Int>()
+  for row in @rows.all() {
+    if row.value().stage is :out(station) | :repaired(station) { counts.increment(station) }
+  }
+
+  counts
+}
+
 // The folders that are filed under an accepted name, at any stage.
 pub spec fn Folders.filed_under(self, accepted: Key) -> SpecMap<Text, Folder> {
   @rows.rows_with(it => it.accepted, accepted)

@@ -5,6 +5,7 @@ import cli
 import net
 import system
 import tasks
+import unix { Stderr }
 import server/listener
 import server/saved_state
 import ./access { Seats }
@@ -34,6 +35,16 @@ data Options is cli.Cli {
   data: cli.File?,      // the directory to save in (data by default)
 }
 
+// A folder never goes to a second station, so one whose station can't sign in is stuck.
+fn log_stranded_folders(tokens: access.Tokens) {
+  for station, count in database.state().folders.count_unfinished() {
+    if tokens.has_station(station) { continue }
+
+    // `Log.line` would put a name such as north@kew in quotes. A name is one printable word.
+    _ = Stderr.write("stranded station={station} folders={count}\n")
+  }
+}
+
 fn run_listener(address: net.Address, tokens: access.Tokens) {
   has_listened = listener.serve(
     address.host,
@@ -56,6 +67,7 @@ fn main() {
   with saved_state.Store = database.open_in(data, store_options),
       Line = waiting.new_line(),
       Seats = access.new_seats() {
+    log_stranded_folders(tokens)
     database.upkeep().run(() => run_listener(options.listen, tokens))
   }
 }
