@@ -111,21 +111,26 @@ The first three are also checked before each change is saved.
 - A damaged folder stays damaged through every edit but `REPAIRED` of its own id. That's accepted exactly when the folder is damaged, and keeps its id, label and station.
 - Only `ADD`, `SYNONYM`, `NAME` and `MOVE` record a name. It's either one that was typed, or one that a move leads a chain to, spelled from the move and the old name.
 - `NAME` changes no folder at all, nor where one sorts or whether a dispute holds it back.
-- `ADD` is refused exactly when its id is taken or its name would be *crowded*, which means that its accepted name would have over 10,000 names or 25,000 folders under it.
+- No folder is added under a name that's shown as mixed. Which letters make a name mixed is only tested.
+- `ADD` is refused exactly when its name would be shown as mixed, its id is taken or its name would be *crowded*, which means that its accepted name would have over 10,000 names or 25,000 folders under it.
 - `SYNONYM` is refused exactly when it would make a loop or leave the name crowded, and `NAME` exactly when the name is new and would be crowded.
 - `MOVE` is refused exactly when the genus isn't known, the moves would lead back to it, a chain would loop, or one of its names would be crowded.
 - `REMOVE` is accepted exactly when the folder is there and hasn't been handed out, `ACCEPT` exactly when the name is known and its genus isn't moved, and `DISPUTE`, `SETTLE` and `UNMOVE` exactly when the name or genus is known.
 
 **Of a client that has signed in:**
+- A request is only carried out if it was read from a line that had its newline.
 - Only a curator can make those edits. Only a station can take or report a folder, and only under its own name.
 - An edit, a report or a hand-out only counts as done once the store has said that it's saved. That the client isn't told `OK` any sooner, or after a failed save, is only tested.
 
 ## What's only tested
 The proofs about edits and folders start once a request has been read, and its names' case and hybrid signs have been dropped. They end with the change that's about to be saved, before a reply is worded. So these are only tested:
 - Reading a line, calling the right edit for it, and each reply, including those to `CHAIN`, `GENUS`, `FOLDER`, `LIST` and `COUNT`. src/model.tests compares them with a plain model, and src/main.tests does that for the whole server, across restarts.
+- `ERR bad` for a name that's typed as mixed, and for a move to a family with no letter. Both come as the line is read, before the refusals that are listed above.
+- The reply to an unfinished line, with input that's cut at every byte, and the log's lines about stranded folders.
 - Ignoring case and hybrid signs, on generated names and on every letter in Unicode that has a case.
 - That a refused edit leaves nothing behind, and that a saved change survives crashes and disk faults.
-- That a name which an earlier version recorded by `DISPUTE` alone is still known and disputed, that data from before genera gives the same answers, and that a folder which was damaged before there were repairs can be repaired.
+- That a name which an earlier version recorded by `DISPUTE` alone is still known and disputed, that data from before genera gives the same answers, that a folder which was damaged before there were repairs can be repaired, and that a saved mixed name or move to `-` can be put right.
 - Sign-in, one connection for each station, and that no token is sent back, logged or saved.
 - That stations get their turns in the order that they asked, and that none is left waiting or told `NONE` while there's a folder for it.
 - That a large edit can be saved as one change. On the built server, test/run.py tries the largest group that the quotas allow, test/genera.py a genus of 60,000 folders, and slow/huge_genus.py one of 400,000. test/repairs.py damages and repairs 25,000 folders.
+- That a full server still takes a dispute over 100 folders. test/full_memory.py tries that on the built server, with 30 MB and the longest names.
