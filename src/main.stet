@@ -17,6 +17,7 @@ import ./waiting { Line }
 
 // The claims of `talk.respond` say who may change what, so there mustn't be a way around them.
 claim never uses saved_state.Database.change except [talk.respond]
+claim never uses talk.respond except [talk.answer_requests]
 claim never uses State.add_folder except [commands.apply]
 claim never uses State.remove_folder except [commands.apply]
 claim never uses State.repair_folder except [commands.apply]
