@@ -1,7 +1,7 @@
 # Notes
 
 ## Open questions
-1. Is it right that a full server holds fewer folders than it did? The store only lets the smallest changes through once it's full, so a dispute over 100 folders needs memory that's kept free for it. `ADD` therefore stops at about 52,000 folders with `STET_MEMORY=30M`, and not 66,000, and at about 199,000 with `100M`, and not 223,000. Data that an earlier version filled to its limit has no such room, so until it's given more memory, a dispute over more than a few dozen folders may fail.
+1. Is it right that a full server holds fewer folders than it did? The store only lets the smallest changes through once it's full, so a dispute over 100 folders needs memory that's kept free for it. `ADD` therefore stops at about 48,000 folders with `STET_MEMORY=30M`, and not 66,000, and at about 195,000 with `100M`, and not 223,000. Data that an earlier version filled to its limit has no such room, so until it's given more memory, a dispute over more than a few dozen folders may fail.
 
 ## Rules that must always hold
 1. No folder goes to two stations, even after a repair or a renaming.

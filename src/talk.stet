@@ -16,8 +16,9 @@ import ./waiting
 const max_line_size = 1_024
 
 // Enough memory to work out and save a dispute over 100 folders, each with a name of the longest
-// kind, even in a server of 30 MB. test/full_memory.py tries that.
-const room_for_disputes = 3 << 20
+// kind. That takes about 1 MB. The rest is for the program's code, which counts against a limit as
+// small as the 30 MB that test/full_memory.py tries.
+const room_for_disputes = 4_500_000
 
 pub const options: listener.Options = listener.Options {
   request_read_timeout: 30s,
