@@ -81,7 +81,7 @@ The server closes the connection after a failed sign-in, and after `ERR unknown`
 Every line needs its newline, even the last one in a file that's piped in. If a client closes its sending side partway through a line, that line may have been cut short. So it gets `ERR unfinished` and changes nothing, and the earlier lines are answered as usual.
 
 ## When memory is full
-All the data is kept in memory. The server's limit is `STET_MEMORY` if that's set, and otherwise its container's or the machine's. Once the data takes 70% of that, less 4.5 MB, an edit that would add a folder or a name gets `ERR down`. With `STET_MEMORY=30M`, that's after about 48,000 folders that each have their own name.
+All the data is kept in memory. The server's limit is `STET_MEMORY` if that's set, and otherwise its container's or the machine's. Once the data takes 70% of that, less 4.5 MB, `ADD`, `SYNONYM`, `MOVE` and `NAME` of a new name get `ERR down`. With `STET_MEMORY=30M`, that's after about 48,000 folders that each have their own name.
 
 The rest is kept free so that hand-outs and reports still work, and so do `DISPUTE` and `SETTLE` of a name or genus that affects **up to 100 folders**. A larger dispute, or one that covers many hundreds of names, works only if it fits. If memory runs out altogether, any change may get `ERR down` or have its connection reset.
 

@@ -155,8 +155,6 @@ pub spec fn Folders.differs_only_in_stage_of(self, before: Folders, id: Text) ->
 
 pub fn Folders.folder(self, id: Str) -> Folder { @rows.get(id) else fail Refusal.missing }
 
-pub fn Folders.size(self) -> Size { @rows.size() }
-
 pub fn Folders.count(self, status: Status) -> Int { @rows.count_by(it => it.status, status.name) }
 
 // Counts the folders that each station has yet to finish, and no other can. It reads every row,

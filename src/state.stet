@@ -30,9 +30,6 @@ pub const store_options: saved_state.Options = saved_state.Options {
 
 pub fn State.new() -> State { State {} }
 
-// How many folders and names there are.
-pub fn State.size(self) -> Int { @folders.size() + @taxonomy.size() }
-
 pub State is saved_state.Stored {
   fn rules(before: State, after: State, edit tx: saved_state.Tx) {
     kept_folders = tx.keeps_rule(

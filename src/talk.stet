@@ -117,7 +117,7 @@ fn respond(edit connection: listener.Connection, client: Client, request: Reques
 }
 
 // A dispute has to work when memory is full, or its folders would go out. The store then only lets
-// the smallest changes through, so folders and names are refused before it gets that far.
+// the smallest changes through, so edits that add data are refused before it gets that far.
 fn save_edit(change: Edit) {
   has_room = config.has_memory_for_growth(room_for_disputes)
   database.change(rules.no_caller(), (state, tx) => {
@@ -125,12 +125,20 @@ fn save_edit(change: Edit) {
       tx.allow_when_full()
     }
 
-    size_before = state.size()
+    // Any other refusal comes first, so that an ADD that's sent again still gets ERR exists.
+    lacks_room = not has_room and adds_data(state, change)
     commands.apply(edit state, change)
-    if state.size() > size_before and not has_room {
-      fail error.new(507, "memory is full, so nothing was saved")
-    }
+    if lacks_room { fail error.new(507, "memory is full, so nothing was saved") }
   })
+}
+
+fn adds_data(state: State, change: Edit) -> Bool {
+  match change {
+    :add(_, _) | :synonym(_, _) | :move(_, _) => true
+    :name(name) => not state.taxonomy.has(name.key)
+    :remove(_) | :repair(_) | :accept(_) | :unmove(_) => false
+    :dispute(_) | :settle(_) | :dispute_genus(_) | :settle_genus(_) => false
+  }
 }
 
 pub fn send_goodbye(socket: net.Conn, reason: listener.EndReason) {

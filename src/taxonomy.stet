@@ -48,8 +48,6 @@ pub Taxonomy is store.Tables
 
 pub fn Taxonomy.new() -> Taxonomy { Taxonomy {} }
 
-pub fn Taxonomy.size(self) -> Size { @entries.size() }
-
 pub fn Taxonomy.has(self, key: Key) -> Bool { @entries.has(key) }
 
 pub fn Taxonomy.entry(self, key: Key) -> Entry {

@@ -10,10 +10,15 @@ FOLDERS = 100  # the most that a dispute may affect, and still have to work on a
 
 
 def add_until_full(prefix):
-    for request in ["ADD {0} Poaceae Poa {0}", "NAME Poaceae Bromus {0}", "SYNONYM P p {0} = Q q {0}"]:
+    for request in [
+        "ADD {0} Poaceae Poa {0}",
+        "NAME Poaceae Bromus {0}",
+        "SYNONYM P p {0} = Q q {0}",
+        "SYNONYM Poaceae Poa {0} = Poaceae Festuca {1}",  # These names are known already.
+    ]:
         curator = Client()
         for number in count():
-            reply = curator.ask(request.format(f"{prefix}{number}"))
+            reply = curator.ask(request.format(f"{prefix}{number}", number % 100))
             if reply != "OK":
                 assert reply == "ERR down", f"a full server gave {reply!r}"
                 break
@@ -57,6 +62,7 @@ try:
     Client().expect("ADD A1 Aceraceae Acer rubrum")
     edit_in_parallel([f"ADD B{number} Betulaceae Betula nana" for number in range(10, 40)], 10)
     Client().expect("DISPUTE Betulaceae Betula")
+    edit_in_parallel([f"NAME Poaceae Festuca {number}" for number in range(100)], 10)
     subjects = add_groups("S", "short") + add_groups("L", long_name(0).split()[0][2:])
 
     fill_memory("F")
