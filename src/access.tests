@@ -1,7 +1,8 @@
 import fake_net
 import system { FakeDisk }
 import test_peers { send, with_peers, Step }
-import ./sample_server { environment, port_number, serve, token }
+import ./sample_clients { token }
+import ./sample_server { environment, port_number, serve }
 
 with fake_net, Fs, Disk, FileInfo, FileControl = FakeDisk.new(), Env = environment()
 

@@ -6,15 +6,9 @@ import server/scenarios {
   wait, write_bytes, write_file,
 }
 import ./model { opening_steps, Model, Outcome, Plant, Station, Step }
+import ./sample_clients { curators, sign_in_line, stations, token, token_list }
 
 with scenarios
-
-const curators: List<Text> = ["ann", "bo"]
-const stations: List<Text> = ["s1", "s2", "s3"]
-
-fn token(name: Str) -> Text { "the-secret-token-of-{name}" }
-
-fn token_list(names: [Text]) -> Text { names.map(name => "{name}:{token(name)}").join(",") }
 
 // Runs `scenario` with the curator ann signed in, on a connection of that name.
 fn with_server(scenario: fn()) {
@@ -31,10 +25,7 @@ fn with_server(scenario: fn()) {
 }
 
 // Signs in on a new connection, which takes the client's name.
-fn sign_in(name: Str) {
-  role = if stations.has(name) { "STATION" } else { "CURATOR" }
-  expect send(name, "{role} {token(name)}") == "OK {name}"
-}
+fn sign_in(name: Str) { expect send(name, sign_in_line(name)) == "OK {name}" }
 
 fn reconnect(name: Str) {
   close(name)
@@ -405,9 +396,9 @@ test "a shutdown ends a station's wait" {
 test "a station can only be connected once at a time" {
   with_server(() => {
     replies =
-      simulate(only: [], () => tasks.map(["x", "y"], twin => send(twin, "STATION {token("s1")}")))
+      simulate(only: [], () => tasks.map(["x", "y"], twin => send(twin, sign_in_line("s1"))))
     expect replies.sorted() == ["ERR busy", "OK s1"]
-    expect send("z", "STATION {token("s1")}") == "ERR busy"
+    expect send("z", sign_in_line("s1")) == "ERR busy"
 
     for twin in ["x", "y"] { close(twin) }
     wait(10ms)
@@ -978,7 +969,7 @@ test "no station is passed in line or left waiting, whatever is being saved as i
     for place, station in stations {
       for interruption in edits_before[place] {
         edit_count += 1
-        _ = write_bytes("editor {edit_count}", "CURATOR {token("bo")}\n", 1s)
+        _ = write_bytes("editor {edit_count}", "{sign_in_line("bo")}\n", 1s)
         _ = write_bytes("editor {edit_count}", "{interruption.line(edit_count)}\n", 10ms)
       }
 

@@ -3,18 +3,17 @@ import system { FakeEnv }
 import server/listener
 import server/saved_state
 import ./access { Seats }
+import ./sample_clients { curators, stations, token_list }
 import ./state { database, store_options }
 import ./talk
 import ./waiting { new_line, Line }
 
 pub const port_number = 7000
 
-pub fn token(name: Str) -> Text { "the-secret-token-of-{name}" }
-
 pub fn environment() -> FakeEnv {
   var vars = Map<Text, Text>()
-  vars["CURATORS"] = "ann:{token("ann")}"
-  vars["STATIONS"] = ["s1", "s2", "s3"].map(name => "{name}:{token(name)}").join(",")
+  vars["CURATORS"] = token_list(curators)
+  vars["STATIONS"] = token_list(stations)
   FakeEnv { vars }
 }
 

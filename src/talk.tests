@@ -2,12 +2,13 @@
 import fake_net
 import system { FakeDisk }
 import test_peers { with_peers, Step }
+import ./sample_clients { sign_in_line }
 import ./sample_server { environment, port_number, serve }
 
 with fake_net, Fs, Disk, FileInfo, FileControl = FakeDisk.new(), Env = environment()
 
-const ann = "CURATOR the-secret-token-of-ann\n"
-const s1 = "STATION the-secret-token-of-s1\n"
+const ann = "{sign_in_line("ann")}\n"
+const s1 = "{sign_in_line("s1")}\n"
 
 // Pipes each input to the server in turn, on a connection of its own, and returns all that each got
 // back. The server has to close every one of them, with no reset.

@@ -2,24 +2,25 @@
 import fake_net
 import system { FakeDisk }
 import test_peers { send, with_peers, Client, Step }
-import ./sample_server { environment, port_number, serve, token }
+import ./sample_clients { sign_in_line }
+import ./sample_server { environment, port_number, serve }
 
 with fake_net, Fs, Disk, FileInfo, FileControl = FakeDisk.new(), Env = environment()
 
 // Connects at `at_ms`, signs in, and then takes `steps`.
-fn client(role: Str, name: Str, at_ms: Int, steps: List<Step>) -> Client {
+fn client(name: Str, at_ms: Int, steps: List<Step>) -> Client {
   opening: List<Step> = [
     Step { after_ms: at_ms, action: :dial(port_number) },
-    send(0, "{role} {token(name)}\n"),
+    send(0, "{sign_in_line(name)}\n"),
   ]
   Client { name, steps: opening + steps }
 }
 
-fn curator(at_ms: Int, steps: List<Step>) -> Client { client("CURATOR", "ann", at_ms, steps) }
+fn curator(at_ms: Int, steps: List<Step>) -> Client { client("ann", at_ms, steps) }
 
 // A station that asks for a folder as soon as it connects.
 fn station(name: Str, at_ms: Int, steps: List<Step> = []) -> Client {
-  client("STATION", name, at_ms, [send(0, "NEXT\n")] + steps)
+  client(name, at_ms, [send(0, "NEXT\n")] + steps)
 }
 
 data Delivery { station: Text, id: Text, at_ms: Int }
@@ -83,7 +84,7 @@ test "a station that has stopped reading its replies doesn't hold up the line" {
   queries = "COUNT\n".repeat(each(1..=8) * 500)
   stop_reading = Step { after_ms: 50, action: :limit_reads(0, 1_000) }
   clients = [
-    client("STATION", "s1", 100, [stop_reading, send(0, "{queries}NEXT\n")]),
+    client("s1", 100, [stop_reading, send(0, "{queries}NEXT\n")]),
     station("s2", 500),
     curator(750, [send(0, "ADD a A a a\nADD b B b b\n")]),
   ]
