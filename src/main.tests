@@ -27,9 +27,33 @@ fn with_server(scenario: fn()) {
 // Signs in on a new connection, which takes the client's name.
 fn sign_in(name: Str) { expect send(name, sign_in_line(name)) == "OK {name}" }
 
+fn sign_in_all(names: [Text]) {
+  for name in names { sign_in(name) }
+}
+
 fn reconnect(name: Str) {
   close(name)
   sign_in(name)
+}
+
+type Stop = crash | power_failure | shutdown
+
+// Stops the server and starts it again, and reconnects these clients.
+fn restart(stop: Stop, clients: [Text]) {
+  match stop {
+    :crash => kill()
+    :power_failure => power_loss()
+    :shutdown => send_sigterm()
+  }
+
+  start([])
+  for name in clients { reconnect(name) }
+}
+
+// Shuts the server down and starts it with these settings changed, and with ann signed in.
+fn restart_with(settings: [Text]) {
+  start(settings)
+  reconnect("ann")
 }
 
 // Sends a request on the named connection, which stays open. Returns the reply, which is empty if
@@ -47,23 +71,46 @@ fn receive(connection: Str) -> Text {
   write_bytes(connection, "", 2s).bytes().utf8_lossy().trim_end()
 }
 
+// Sends each request in turn, and expects the reply that's beside it. The request is in the
+// comparison so that a failure shows which one it was.
+fn expect_replies(connection: Str, exchanges: [(Text, Text)]) {
+  for (request, reply) in exchanges {
+    expect (request, send(connection, request)) == (request, reply)
+  }
+}
+
+fn expect_each(connection: Str, reply: Str, requests: [Text]) {
+  expect_replies(connection, requests.map(request => (request, copy reply)))
+}
+
+fn make_edits(requests: [Text]) { expect_each("ann", "OK", requests) }
+
+// Has s1 take its next folder, which has to be this one.
+fn take_folder(id: Str) { expect send("s1", "NEXT 0").starts_with("OK {id} ") }
+
+fn image(id: Str) {
+  take_folder(id)
+  expect send("s1", "IMAGED {id}") == "OK"
+}
+
+fn damage(id: Str) {
+  take_folder(id)
+  expect send("s1", "DAMAGED {id}") == "OK"
+}
+
 test "a folder is added once, and is still there after a power failure" {
   with_server(() => {
-    expect send("ann", "ADD F1 Rosaceae Rosa canina") == "OK"
+    make_edits(["ADD F1 Rosaceae Rosa canina"])
     expect send("ann", "add F1 Poaceae Poa annua") == "ERR exists"
 
-    power_loss()
-    start([])
-    reconnect("ann")
+    restart(:power_failure, ["ann"])
     expect send("ann", "ADD F1 Rosaceae Rosa canina") == "ERR exists"
   })
 }
 
 test "a malformed request is refused, and the connection stays open" {
   with_server(() => {
-    for request in ["ADD", "ADD F1 Rosa canina", "ADD F=1 Rosaceae Rosa canina"] {
-      expect send("ann", request) == "ERR bad"
-    }
+    expect_each("ann", "ERR bad", ["ADD", "ADD F1 Rosa canina", "ADD F=1 Rosaceae Rosa canina"])
   })
 }
 
@@ -73,7 +120,7 @@ test "a line that isn't a command closes the connection, and the lines after it 
     sign_in("bo")
     reply = write_bytes("bo", "{line}\nADD F1 Rosaceae Rosa canina\n", 1s)
     expect reply.bytes() == answer and reply.is_closed()
-    expect send("ann", "ADD F1 Rosaceae Rosa canina") == "OK"
+    make_edits(["ADD F1 Rosaceae Rosa canina"])
   })
 }
 
@@ -83,7 +130,7 @@ test "a client without a good token is turned away" {
   with_server(() => {
     reply = write_bytes("stranger", "{first_line}\nADD F1 Rosaceae Rosa canina\n", 1s)
     expect reply.bytes() == "ERR denied\n" and reply.is_closed()
-    expect send("ann", "ADD F1 Rosaceae Rosa canina") == "OK"
+    make_edits(["ADD F1 Rosaceae Rosa canina"])
   })
 }
 
@@ -104,7 +151,7 @@ test "a token that's nearly right is refused like any other, and no token is log
     expect reply.bytes() == "ERR denied\n" and reply.is_closed()
 
     sign_in("s1")
-    expect send("ann", "ADD F1 A b c") == "OK"
+    make_edits(["ADD F1 A b c"])
     expect send("s1", "NEXT") == "OK F1 A b c = A b c"
     expect send("s1", "CURATOR {secret}") == "ERR unknown"
 
@@ -124,14 +171,10 @@ test "only a curator can edit the herbarium" {
 
 test "a name that's malformed, or comes from a station, isn't recorded" {
   with_server(() => {
-    for request in ["NAME", "NAME Poaceae Poa", "NAME Poaceae Poa annua L."] {
-      expect send("ann", request) == "ERR bad"
-    }
+    expect_each("ann", "ERR bad", ["NAME", "NAME Poaceae Poa", "NAME Poaceae Poa annua L."])
 
     sign_in("s1")
-    for request in ["NAME Poaceae Poa annua", "DISPUTE Poaceae Poa annua"] {
-      expect send("s1", request) == "ERR denied"
-    }
+    expect_each("s1", "ERR denied", ["NAME Poaceae Poa annua", "DISPUTE Poaceae Poa annua"])
 
     expect send("ann", "CHAIN Poaceae Poa annua") == "ERR missing"
   })
@@ -204,17 +247,17 @@ test "a refused edit doesn't leave its names behind" {
 
 test "a station is told the name on its folder and the accepted one, even after a power failure" {
   with_server(() => {
-    expect send("ann", "ADD F1 Aceraceae Acer rubrum") == "OK"
-    expect send("ann", "SYNONYM Aceraceae Acer rubrum = Sapindaceae Acer rubrum") == "OK"
-    for request in ["NEXT", "IMAGED F1"] { expect send("ann", request) == "ERR denied" }
+    make_edits([
+      "ADD F1 Aceraceae Acer rubrum",
+      "SYNONYM Aceraceae Acer rubrum = Sapindaceae Acer rubrum",
+    ])
+    expect_each("ann", "ERR denied", ["NEXT", "IMAGED F1"])
     sign_in("s1")
     expect send("s1", "NEXT") == "OK F1 Aceraceae Acer rubrum = Sapindaceae Acer rubrum"
 
-    power_loss()
-    start([])
+    restart(:power_failure, ["s1"])
     sign_in("s2")
     expect send("s2", "NEXT 0") == "NONE"
-    reconnect("s1")
     expect send("s1", "NEXT") == "OK F1 Aceraceae Acer rubrum = Sapindaceae Acer rubrum"
     expect send("s1", "IMAGED F1") == "OK"
     expect send("s1", "NEXT 0") == "NONE"
@@ -224,11 +267,11 @@ test "a station is told the name on its folder and the accepted one, even after 
 test "a mistyped dispute is refused, and records nothing" {
   with_server(() => {
     sign_in("s1")
-    expect send("ann", "ADD F1 Asteraceae Aster laevis") == "OK"
+    make_edits(["ADD F1 Asteraceae Aster laevis"])
     expect send("ann", "DISPUTE Asteraceae Aster levis") == "ERR missing"
     expect send("ann", "CHAIN Asteraceae Aster levis") == "ERR missing"
 
-    expect send("ann", "DISPUTE asteraceae ASTER laevis") == "OK"
+    make_edits(["DISPUTE asteraceae ASTER laevis"])
     expect send("s1", "NEXT 0") == "NONE"
     expect send("ann", "FOLDER F1")
       == "OK F1 held - Asteraceae Aster laevis = Asteraceae Aster laevis"
@@ -252,15 +295,15 @@ test "a new spelling shows on a folder that's out or reported, and is kept throu
   (capitals, respelled) = ("LAMIACEAE MENTHA PIPERITA", "Lamiaceae Mentha ×piperita")
   stop = each(Stop.all)
   with_server(() => {
-    for station in ["s1", "s2"] { sign_in(station) }
-    expect send("ann", "ADD F1 {capitals}") == "OK"
+    sign_in_all(["s1", "s2"])
+    make_edits(["ADD F1 {capitals}"])
     expect send("s1", "NEXT 0") == "OK F1 {capitals} = {capitals}"
-    expect send("ann", "NAME Lamiaceae Mentha x piperita") == "OK"
+    make_edits(["NAME Lamiaceae Mentha x piperita"])
     expect send("s1", "NEXT 0") == "OK F1 {respelled} = {respelled}"
     expect send("s1", "IMAGED F1") == "OK"
-    expect send("ann", "ADD F2 lamiaceae mentha piperita") == "OK"
+    make_edits(["ADD F2 lamiaceae mentha piperita"])
 
-    restart(stop)
+    restart(stop, ["ann", "s1", "s2"])
     expect send("ann", "FOLDER F1") == "OK F1 imaged s1 {respelled} = {respelled}"
   })
 }
@@ -269,24 +312,22 @@ test "a name can be recorded and disputed before its folders, while a station wa
   with_server(() => {
     sign_in("s1")
     send_ahead("s1", "NEXT 2")
-    for request in [
+    make_edits([
       "NAME Rosaceae Rubus idaeus",
       "DISPUTE Rosaceae Rubus idaeus",
       "ADD F1 ROSACEAE RUBUS IDAEUS",
-    ] {
-      expect send("ann", request) == "OK"
-    }
+    ])
 
     expect receive("s1") == "NONE"
-    expect send("ann", "SETTLE Rosaceae Rubus idaeus") == "OK"
+    make_edits(["SETTLE Rosaceae Rubus idaeus"])
     expect send("s1", "NEXT 0") == "OK F1 Rosaceae Rubus idaeus = Rosaceae Rubus idaeus"
   })
 }
 
 test "when a name is respelled and disputed at once, neither edit undoes the other" {
   with_server(() => {
-    expect send("ann", "ADD F1 a b c") == "OK"
-    for name in ["bo", "s1"] { sign_in(name) }
+    make_edits(["ADD F1 a b c"])
+    sign_in_all(["bo", "s1"])
     replies = simulate(
       only: [],
       () => tasks.all(() => send("ann", "NAME A b x c"), () => send("bo", "DISPUTE A B C")),
@@ -299,8 +340,8 @@ test "when a name is respelled and disputed at once, neither edit undoes the oth
 
 test "stations that ask at once never get the same folder" {
   with_server(() => {
-    for id in ["F1", "F2"] { expect send("ann", "ADD {id} A b c") == "OK" }
-    for station in stations { sign_in(station) }
+    make_edits(["ADD F1 A b c", "ADD F2 A b c"])
+    sign_in_all(stations)
     replies = simulate(only: [], () => tasks.map(stations, station => send(station, "NEXT 1")))
     expect replies.sorted() == ["NONE", "OK F1 A b c = A b c", "OK F2 A b c = A b c"]
   })
@@ -308,7 +349,7 @@ test "stations that ask at once never get the same folder" {
 
 test "a folder that's removed as a station asks for it is either sent or gone, and never both" {
   with_server(() => {
-    expect send("ann", "ADD F1 A b c") == "OK"
+    make_edits(["ADD F1 A b c"])
     sign_in("s1")
     replies = simulate(
       only: [],
@@ -325,7 +366,7 @@ test "a folder that's removed as a station asks for it is either sent or gone, a
 test "a dispute that's being saved already holds back its folders from a station that asks" {
   subject = each("A a a", "A a")
   with_server(() => {
-    for request in ["ADD F1 A a a", "ADD F2 B b b"] { expect send("ann", request) == "OK" }
+    make_edits(["ADD F1 A a a", "ADD F2 B b b"])
     sign_in("s1")
 
     // Until the dispute is on disk, the State that a waiting station looks at still has F1 first.
@@ -339,7 +380,7 @@ test "a dispute that's being saved already holds back its folders from a station
 test "a request that's repeated while the first is being saved isn't confirmed early" {
   request = each("SETTLE A a a", "NAME A A A", "NAME B b b")
   with_server(() => {
-    for line in ["NAME A a a", "DISPUTE A a a"] { expect send("ann", line) == "OK" }
+    make_edits(["NAME A a a", "DISPUTE A a a"])
     sign_in("bo")
     set_disk_fault(:slow(1s))
 
@@ -354,7 +395,7 @@ test "a request that's repeated while the first is being saved isn't confirmed e
 
 test "a station waits for as long as it takes, or as long as it asks" {
   with_server(() => {
-    for station in ["s1", "s2"] { sign_in(station) }
+    sign_in_all(["s1", "s2"])
     expect send("s1", "NEXT") == "" and send("s2", "NEXT 30") == ""
     wait(25s)
     expect receive("s2") == ""
@@ -362,7 +403,7 @@ test "a station waits for as long as it takes, or as long as it asks" {
     expect receive("s2") == "NONE"
     expect send("s2", "NEXT -1") == "ERR bad"
 
-    expect send("ann", "ADD F1 A b c") == "OK"
+    make_edits(["ADD F1 A b c"])
     expect receive("s1") == "OK F1 A b c = A b c"
   })
 }
@@ -370,13 +411,13 @@ test "a station waits for as long as it takes, or as long as it asks" {
 test "a waiting station gets its own folder back when its dispute is closed" {
   subject = each("A b c", "A b")
   with_server(() => {
-    for station in ["s1", "s2"] { sign_in(station) }
-    expect send("ann", "ADD F1 A b c") == "OK"
+    sign_in_all(["s1", "s2"])
+    make_edits(["ADD F1 A b c"])
     expect send("s1", "NEXT") == "OK F1 A b c = A b c"
-    expect send("ann", "DISPUTE {subject}") == "OK"
+    make_edits(["DISPUTE {subject}"])
     expect send("s2", "NEXT") == "" and send("s1", "NEXT") == ""
 
-    expect send("ann", "SETTLE {subject}") == "OK"
+    make_edits(["SETTLE {subject}"])
     expect receive("s1") == "OK F1 A b c = A b c" and receive("s2") == ""
   })
 }
@@ -408,10 +449,6 @@ test "a station can only be connected once at a time" {
 
 // ## Genera
 
-fn make_edits(requests: [Str]) {
-  for request in requests { expect send("ann", request) == "OK" }
-}
-
 test "a disputed genus holds back its folders, and a waiting station gets one when it's settled" {
   with_server(() => {
     sign_in("s1")
@@ -441,7 +478,7 @@ test "a disputed genus holds back its folders, and a waiting station gets one wh
 test "a moved genus's folders go out under its new family, whenever they were added" {
   stop = each(Stop.all)
   with_server(() => {
-    for station in ["s1", "s2"] { sign_in(station) }
+    sign_in_all(["s1", "s2"])
     make_edits([
       "ADD F1 Aceraceae Acer rubrum",
       "ADD F2 Betulaceae Betula nana",
@@ -449,7 +486,7 @@ test "a moved genus's folders go out under its new family, whenever they were ad
       "MOVE aceraceae ACER = Sapindaceae",
       "ADD F4 Aceraceae Acer x freemanii",
     ])
-    restart(stop)
+    restart(stop, ["ann", "s1", "s2"])
     make_edits(["ADD F5 Aceraceae Acer campestre"])
 
     for (id, names) in [
@@ -469,7 +506,7 @@ test "a dispute about a genus's new family holds its folders until the move ends
   stop = each(Stop.all)
   rubrum = "OK F1 Aceraceae Acer rubrum = Aceraceae Acer rubrum"
   with_server(() => {
-    for station in ["s1", "s2"] { sign_in(station) }
+    sign_in_all(["s1", "s2"])
     make_edits(["ADD F1 Aceraceae Acer rubrum"])
     expect send("s1", "NEXT 0") == rubrum
     make_edits([
@@ -478,7 +515,7 @@ test "a dispute about a genus's new family holds its folders until the move ends
       "ADD F2 Aceraceae Acer negundo",
     ])
 
-    restart(stop)
+    restart(stop, ["ann", "s1", "s2"])
     expect send("s1", "NEXT 0") == "NONE"
     expect send("ann", "FOLDER F2")
       == "OK F2 held - Aceraceae Acer negundo = Sapindaceae Acer negundo"
@@ -491,19 +528,17 @@ test "a dispute about a genus's new family holds its folders until the move ends
 test "a request about a genus is refused if it's malformed, a station's edit, or about none" {
   with_server(() => {
     make_edits(["ADD F1 Poaceae Poa annua"])
-    for request in [
+    expect_each("ann", "ERR missing", [
       "DISPUTE Poaceae Pao",
       "SETTLE Poa annua",
       "MOVE Gramineae Poa = Poaceae",
       "MOVE Gramineae Poa = Gramineae",
       "UNMOVE Gramineae Poa",
       "GENUS Gramineae Poa",
-    ] {
-      expect send("ann", request) == "ERR missing"
-    }
+    ])
 
     sign_in("s1")
-    for request in [
+    malformed: List<Text> = [
       "MOVE Poaceae Poa = Gramineae Poa",
       "MOVE Poaceae Poa annua = Gramineae",
       "MOVE Poaceae Poa = x",
@@ -513,18 +548,15 @@ test "a request about a genus is refused if it's malformed, a station's edit, or
       "DISPUTE Poaceae",
       "DISPUTE Poaceae Poa x",
       "NAME Poaceae Poa",
-    ] {
-      for client in ["ann", "s1"] { expect send(client, request) == "ERR bad" }
-    }
+    ]
+    for client in ["ann", "s1"] { expect_each(client, "ERR bad", malformed) }
 
-    for request in [
+    expect_each("s1", "ERR denied", [
       "MOVE Poaceae Poa = Gramineae",
       "UNMOVE Poaceae Poa",
       "DISPUTE Poaceae Poa",
       "SETTLE Poa annua",
-    ] {
-      expect send("s1", request) == "ERR denied"
-    }
+    ])
 
     expect send("s1", "GENUS Poaceae Poa") == "OK moved=- disputed=no"
   })
@@ -573,21 +605,16 @@ test "a folder that's added as its genus is moved or disputed doesn't miss eithe
 
 // ## Repairs
 
-fn damage(id: Str) {
-  expect send("s1", "NEXT 0").starts_with("OK {id} ")
-  expect send("s1", "DAMAGED {id}") == "OK"
-}
-
 test "a repair is kept through a restart, and the folder is then imaged under its own id" {
   canina = "Rosaceae Rosa canina = Rosaceae Rosa canina"
   stop = each(Stop.all)
   with_server(() => {
-    for station in ["s1", "s2"] { sign_in(station) }
+    sign_in_all(["s1", "s2"])
     make_edits(["ADD F1 Rosaceae Rosa canina"])
     damage("F1")
     make_edits(["REPAIRED F1"])
 
-    restart(stop)
+    restart(stop, ["ann", "s1", "s2"])
     expect send("ann", "FOLDER F1") == "OK F1 waiting s1 {canina}"
     expect send("ann", "LIST damaged") == "OK 0"
     expect send("s2", "NEXT 0") == "NONE"
@@ -607,14 +634,12 @@ test "a repaired folder waits for its station to report the one it has, and foll
       "ADD F3 Rosaceae Rosa canina",
     ])
     damage("F1")
-    expect send("s1", "NEXT 0").starts_with("OK F2 ")
+    take_folder("F2")
     make_edits(["REPAIRED F1"])
-    expect send("s1", "NEXT 0").starts_with("OK F2 ")
-    expect send("s1", "IMAGED F2") == "OK"
+    image("F2")
 
     make_edits(["MOVE Aceraceae Acer = Sapindaceae"])
-    expect send("s1", "NEXT 0").starts_with("OK F3 ")
-    expect send("s1", "IMAGED F3") == "OK"
+    image("F3")
     expect send("s1", "NEXT 0") == "OK F1 Aceraceae Acer rubrum = Sapindaceae Acer rubrum"
   })
 }
@@ -645,18 +670,11 @@ test "a folder can be damaged and repaired again, and a repeated report doesn't 
     make_edits(["REPAIRED F1"])
     expect receive("s1") == annua
 
-    for (client, request, reply) in [
-      ("s1", "DAMAGED F1", "OK"),
-      ("s1", "NEXT 0", "NONE"),
-      ("ann", "REPAIRED F1", "OK"),
-      ("s1", "DAMAGED F1", "OK"),
-      ("s1", "IMAGED F1", "ERR reported"),
-      ("ann", "COUNT", "OK waiting=1 held=0 out=0 imaged=0 damaged=0"),
-      ("s1", "NEXT 0", annua),
-      ("s1", "IMAGED F1", "OK"),
-    ] {
-      expect send(client, request) == reply
-    }
+    expect_replies("s1", [("DAMAGED F1", "OK"), ("NEXT 0", "NONE")])
+    make_edits(["REPAIRED F1"])
+    expect_replies("s1", [("DAMAGED F1", "OK"), ("IMAGED F1", "ERR reported")])
+    expect send("ann", "COUNT") == "OK waiting=1 held=0 out=0 imaged=0 damaged=0"
+    expect_replies("s1", [("NEXT 0", annua), ("IMAGED F1", "OK")])
   })
 }
 
@@ -664,8 +682,8 @@ test "a repair is refused if it's malformed, a station's, or about a folder that
   with_server(() => {
     sign_in("s1")
     make_edits(["ADD F1 Poaceae Poa annua"])
-    for request in ["REPAIRED", "REPAIRED F1 F2"] {
-      for client in ["ann", "s1"] { expect send(client, request) == "ERR bad" }
+    for client in ["ann", "s1"] {
+      expect_each(client, "ERR bad", ["REPAIRED", "REPAIRED F1 F2"])
     }
 
     expect send("s1", "REPAIRED f1") == "ERR denied"
@@ -676,7 +694,7 @@ test "a repair is refused if it's malformed, a station's, or about a folder that
     expect send("s1", "REPAIRED F1") == "ERR denied"
     make_edits(["REPAIRED F1"])
     expect send("ann", "REPAIRED F1") == "ERR undamaged"
-    expect send("s1", "NEXT 0").starts_with("OK F1 ")
+    take_folder("F1")
     expect send("ann", "REPAIRED F1") == "ERR undamaged"
     expect send("s1", "IMAGED F1") == "OK"
     expect send("ann", "REPAIRED F1") == "ERR undamaged"
@@ -685,7 +703,7 @@ test "a repair is refused if it's malformed, a station's, or about a folder that
 
 test "of two repairs at once one is refused, and a report that's repeated then undoes neither" {
   with_server(() => {
-    for name in ["bo", "s1"] { sign_in(name) }
+    sign_in_all(["bo", "s1"])
     make_edits(["ADD F1 A b c"])
     damage("F1")
     (first, second, report) = simulate(
@@ -703,7 +721,7 @@ test "of two repairs at once one is refused, and a report that's repeated then u
 
 test "stations that ask at once get their own repaired folders, and the new one goes to the other" {
   with_server(() => {
-    for station in stations { sign_in(station) }
+    sign_in_all(stations)
     make_edits(["ADD F1 A b c", "ADD F2 A b c", "ADD F3 A b c"])
     damage("F1")
     expect send("s2", "NEXT 0") == "OK F2 A b c = A b c" and send("s2", "DAMAGED F2") == "OK"
@@ -717,10 +735,8 @@ test "stations that ask at once get their own repaired folders, and the new one 
 
 // Restarts the server with just these stations, and returns what it logs about stranded folders.
 fn restart_with_stations(names: [Text]) -> List<Text> {
-  send_sigterm()
   since = checkpoint()
-  start(["STATIONS={token_list(names)}"])
-  reconnect("ann")
+  restart_with(["STATIONS={token_list(names)}"])
   since.log_lines().filter(line => line.contains("stranded"))
 }
 
@@ -728,9 +744,9 @@ test "the log says when renaming a station strands its folders, and the old name
   with_server(() => {
     sign_in("s1")
     for number in 1..=3 { make_edits(["ADD F{number} Poaceae Poa annua"]) }
-    expect send("s1", "NEXT 0").starts_with("OK F1 ") and send("s1", "IMAGED F1") == "OK"
+    image("F1")
     damage("F2")
-    expect send("s1", "NEXT 0").starts_with("OK F3 ")
+    take_folder("F3")
     make_edits(["REPAIRED F2"])
 
     expect restart_with_stations(["S1"]) == ["stranded station=s1 folders=2"]
@@ -739,9 +755,7 @@ test "the log says when renaming a station strands its folders, and the old name
 
     expect restart_with_stations(["s1"]).is_empty()
     reconnect("s1")
-    for id in ["F3", "F2"] {
-      expect send("s1", "NEXT 0").starts_with("OK {id} ") and send("s1", "IMAGED {id}") == "OK"
-    }
+    for id in ["F3", "F2"] { image(id) }
 
     expect restart_with_stations(["S1"]).is_empty()
   })
@@ -750,9 +764,7 @@ test "the log says when renaming a station strands its folders, and the old name
 test "the log shows a stranded station's name as it was given, even if a curator now has it" {
   name = each("bo", "north@kew", "a=b\\c", "n".repeat(255))
   with_server(() => {
-    send_sigterm()
-    start(["STATIONS={name}:{token("s1")}"])
-    reconnect("ann")
+    restart_with(["STATIONS={name}:{token("s1")}"])
     make_edits(["ADD F1 A b c"])
     expect send("s1", "STATION {token("s1")}") == "OK {name}"
     expect send("s1", "NEXT 0") == "OK F1 A b c = A b c"
@@ -768,15 +780,13 @@ const cyrillic_poa = "\u{420}\u{43e}\u{430}"
 test "a name that mixes Latin letters with Greek or Cyrillic ones is refused" {
   with_server(() => {
     make_edits(["ADD F1 Rosaceae Rosa canina"])
-    for request in [
+    expect_each("ann", "ERR bad", [
       "ADD F2 {mixed_canina}",
       "ADD F2 Poaceae {cyrillic_poa} annua",
       "NAME Rosaceae R\u{3bf}sa canina",
       "SYNONYM Rosaceae Rosa canina = {mixed_canina}",
       "MOVE Rosaceae Rosa = {cyrillic_poa}",
-    ] {
-      expect send("ann", request) == "ERR bad"
-    }
+    ])
 
     expect send("ann", "CHAIN {mixed_canina}") == "ERR missing"
     make_edits([
@@ -801,9 +811,9 @@ test "a name that an earlier version recorded by a dispute alone is known, and s
     reconnect("ann")
     sign_in("s1")
 
-    expect send("ann", "ADD F1 Rosaceae Rosa alba") == "OK"
+    make_edits(["ADD F1 Rosaceae Rosa alba"])
     expect send("s1", "NEXT 0") == "NONE"
-    expect send("ann", "DISPUTE Rosaceae Rosa alba") == "OK"
+    make_edits(["DISPUTE Rosaceae Rosa alba"])
   })
 }
 
@@ -817,7 +827,7 @@ test "data from before genera gives the same answers, and its genera can be move
     start(["--listen", "127.0.0.1:8090", "--data", "old"])
     reconnect("ann")
 
-    for (request, reply) in [
+    expect_replies("ann", [
       ("FOLDER F1", "OK F1 out s1 Aceraceae Acer rubrum = Aceraceae Acer rubrum"),
       ("FOLDER F2", "OK F2 waiting - Aceraceae Acer dasycarpum = Aceraceae Acer saccharinum"),
       ("FOLDER F3", "OK F3 held - Aceraceae Acer negundo = Aceraceae Acer negundo"),
@@ -827,9 +837,7 @@ test "data from before genera gives the same answers, and its genera can be move
       ("FOLDER F3", "OK F3 held - Aceraceae Acer negundo = Sapindaceae Acer negundo"),
       ("DISPUTE Aceraceae Acer", "OK"),
       ("COUNT", "OK waiting=0 held=2 out=1 imaged=0 damaged=0"),
-    ] {
-      expect send("ann", request) == reply
-    }
+    ])
   })
 }
 
@@ -862,7 +870,7 @@ test "a saved mixed name takes no more folders, and it and a saved move to - can
     reconnect("ann")
     sign_in("s1")
 
-    for (request, reply) in [
+    expect_replies("ann", [
       ("FOLDER F2", "OK F2 waiting - {mixed_canina} = {mixed_canina}"),
       ("FOLDER F3", "OK F3 waiting - Aceraceae Acer rubrum = - Acer rubrum"),
       ("MOVE Aceraceae Acer = -", "ERR bad"),
@@ -874,9 +882,7 @@ test "a saved mixed name takes no more folders, and it and a saved move to - can
       ("SYNONYM {mixed_canina} = Rosaceae Rosa canina", "OK"),
       ("UNMOVE Aceraceae Acer", "OK"),
       ("COUNT", "OK waiting=1 held=2 out=0 imaged=0 damaged=0"),
-    ] {
-      expect send("ann", request) == reply
-    }
+    ])
 
     expect send("s1", "NEXT 0") == "OK F3 Aceraceae Acer rubrum = Aceraceae Acer rubrum"
   })
@@ -892,8 +898,8 @@ fn replies_to_stations() -> List<Text> {
 
 test "a station that just misses the last folder gets the next one, ahead of a later station" {
   with_server(() => {
-    for station in stations { sign_in(station) }
-    expect send("ann", "ADD F1 A a a") == "OK"
+    sign_in_all(stations)
+    make_edits(["ADD F1 A a a"])
 
     set_disk_fault(:slow(1s))
     for station in ["s1", "s2"] { send_ahead(station, "NEXT") }
@@ -905,8 +911,8 @@ test "a station that just misses the last folder gets the next one, ahead of a l
 
 test "a station whose own folder has just been disputed goes to the back of the line" {
   with_server(() => {
-    for name in stations + ["bo"] { sign_in(name) }
-    expect send("ann", "ADD F1 A a a") == "OK"
+    sign_in_all(stations + ["bo"])
+    make_edits(["ADD F1 A a a"])
     expect send("s2", "NEXT") == "OK F1 A a a = A a a"
     expect send("s1", "NEXT") == ""
 
@@ -920,9 +926,9 @@ test "a station whose own folder has just been disputed goes to the back of the 
 
 test "a station that won't wait still gets a folder, if there's one to spare for it" {
   with_server(() => {
-    for station in stations { sign_in(station) }
-    for line in ["NAME A a a", "DISPUTE A a a"] { expect send("ann", line) == "OK" }
-    for number in 1..=3 { expect send("ann", "ADD F{number} A a a") == "OK" }
+    sign_in_all(stations)
+    make_edits(["NAME A a a", "DISPUTE A a a"])
+    for number in 1..=3 { make_edits(["ADD F{number} A a a"]) }
     for station in ["s1", "s2"] { expect send(station, "NEXT") == "" }
 
     set_disk_fault(:slow(1s))
@@ -954,14 +960,14 @@ test "no station is passed in line or left waiting, whatever is being saved as i
   edits_before: [Interruptions; 3],
 ) {
   with_server(() => {
-    for station in stations { sign_in(station) }
-    for name in ["A a a", "B b b"] { expect send("ann", "NAME {name}") == "OK" }
+    sign_in_all(stations)
+    make_edits(["NAME A a a", "NAME B b b"])
     if owner is some(place) {
-      expect send("ann", "ADD F0 A a a") == "OK"
+      make_edits(["ADD F0 A a a"])
       expect send(stations[place], "NEXT") == "OK F0 A a a = A a a"
     }
 
-    if has_stock { expect send("ann", "ADD F1 B b b") == "OK" }
+    if has_stock { make_edits(["ADD F1 B b b"]) }
 
     // Each edit has a connection of its own, so that it doesn't wait for the one before.
     set_disk_fault(:slow(2s))
@@ -992,9 +998,9 @@ test "a station is told NONE only if the stations ahead of it leave no folder fo
   (ahead, folder_count) = (each(0..3), each(0..=3))
   (sync_time, seconds) = (each(100ms, 3s), each(0, 1))
   with_server(() => {
-    for station in stations { sign_in(station) }
-    for line in ["NAME A a a", "DISPUTE A a a"] { expect send("ann", line) == "OK" }
-    for number in 0..folder_count { expect send("ann", "ADD F{number} A a a") == "OK" }
+    sign_in_all(stations)
+    make_edits(["NAME A a a", "DISPUTE A a a"])
+    for number in 0..folder_count { make_edits(["ADD F{number} A a a"]) }
     for station in stations[..ahead] { send_ahead(station, "NEXT") }
 
     set_disk_fault(:slow(sync_time))
@@ -1011,7 +1017,7 @@ test "a repaired folder doesn't let its station pass another in line, and isn't 
   sync_time = each(100ms, 3s)
   (is_settled_first, seconds) = each((true, 0), (true, 60), (false, 60))
   with_server(() => {
-    for station in ["s1", "s2"] { sign_in(station) }
+    sign_in_all(["s1", "s2"])
     make_edits(["ADD R A g b"])
     damage("R")
     make_edits(["DISPUTE A g", "REPAIRED R"])
@@ -1035,8 +1041,8 @@ test "a repaired folder doesn't let its station pass another in line, and isn't 
 
 test "stations that ask at once without waiting all get folders, in whatever order they're run" {
   with_server(() => {
-    for number in 1..=3 { expect send("ann", "ADD F{number} A a a") == "OK" }
-    for station in stations { sign_in(station) }
+    for number in 1..=3 { make_edits(["ADD F{number} A a a"]) }
+    sign_in_all(stations)
     replies = simulate(only: [], () => tasks.map(stations, station => send(station, "NEXT 0")))
     expect replies.sorted() == [1, 2, 3].map(number => "OK F{number} A a a = A a a")
   })
@@ -1048,14 +1054,12 @@ test "stations that ask at once without waiting all get folders, in whatever ord
 
 test "whatever fails as a folder is handed out, it goes to just one station" {
   with_server(() => {
-    for id in ["F1", "F2"] { expect send("ann", "ADD {id} A b c") == "OK" }
+    make_edits(["ADD F1 A b c", "ADD F2 A b c"])
     sign_in("s1")
     first_reply = simulate(() => send("s1", "NEXT"))
 
-    power_loss()
-    start([])
+    restart(:power_failure, ["s1"])
     sign_in("s2")
-    reconnect("s1")
     (first, second) = ("OK F1 A b c = A b c", "OK F2 A b c = A b c")
 
     // The other station asks first, so it would get F1 if the server had forgotten sending it.
@@ -1067,16 +1071,12 @@ test "whatever fails as a folder is handed out, it goes to just one station" {
 
 test "whatever fails, a dispute holds all of its folders or none, and a confirmed one is kept" {
   with_server(() => {
-    for request in ["ADD F1 A a a", "ADD F2 B b b", "SYNONYM A a a = B b b"] {
-      expect send("ann", request) == "OK"
-    }
+    make_edits(["ADD F1 A a a", "ADD F2 B b b", "SYNONYM A a a = B b b"])
 
     reply = simulate(() => send("ann", "DISPUTE B b b"))
 
-    power_loss()
-    start([])
-    sign_in("bo")
-    counts = send("bo", "COUNT")
+    restart(:power_failure, ["ann"])
+    counts = send("ann", "COUNT")
     was_saved = counts.starts_with("OK waiting=0 held=2 ")
     was_dropped = counts.starts_with("OK waiting=2 held=0 ")
     expect was_saved or (was_dropped and reply != "OK")
@@ -1085,15 +1085,13 @@ test "whatever fails, a dispute holds all of its folders or none, and a confirme
 
 test "whatever fails, a confirmed report is kept" {
   with_server(() => {
-    expect send("ann", "ADD F1 A b c") == "OK"
+    make_edits(["ADD F1 A b c"])
     sign_in("s1")
     expect send("s1", "NEXT") == "OK F1 A b c = A b c"
     reply = simulate(() => send("s1", "DAMAGED F1"))
 
-    power_loss()
-    start([])
-    sign_in("bo")
-    folder = send("bo", "FOLDER F1")
+    restart(:power_failure, ["ann"])
+    folder = send("ann", "FOLDER F1")
     was_dropped = folder == "OK F1 out s1 A b c = A b c"
     expect folder == "OK F1 damaged s1 A b c = A b c" or (was_dropped and reply != "OK")
   })
@@ -1101,8 +1099,8 @@ test "whatever fails, a confirmed report is kept" {
 
 test "a folder isn't sent while the disk is full" {
   with_server(() => {
-    expect send("ann", "ADD F1 A b c") == "OK"
-    for station in ["s1", "s2"] { sign_in(station) }
+    make_edits(["ADD F1 A b c"])
+    sign_in_all(["s1", "s2"])
     set_disk_fault(:full)
     reply = write_bytes("s1", "NEXT\n", 10s)
     expect reply.bytes() == "ERR down\n" and reply.is_closed()
@@ -1135,29 +1133,19 @@ test "once memory has run out, nothing is added, and the log says why" {
 
 // ## The server against the model
 
-type Stop = crash | power_failure | shutdown
 type Event = step(Step) | restart(Stop)
 type Events = List<Event> where it.size <= 12
+
+const model_clients: List<Text> = ["ann", "s1", "s2"]
 
 fn send_step(step: Step) -> Text { send(step.station()?.name else "ann", step.line()) }
 
 // Signs the model's stations in, and takes `steps` in both the server and a new model.
 fn model_after(steps: [Step]) -> Model {
-  for station in ["s1", "s2"] { sign_in(station) }
+  sign_in_all(["s1", "s2"])
   var model = Model.new()
   for step in steps { expect send_step(step) == model.take_step(step) }
   model
-}
-
-fn restart(stop: Stop) {
-  match stop {
-    :crash => kill()
-    :power_failure => power_loss()
-    :shutdown => send_sigterm()
-  }
-
-  start([])
-  for name in ["ann", "s1", "s2"] { reconnect(name) }
 }
 
 fn view_of_model(model: Model) -> Text { model.queries().map(((_, reply)) => reply).join("\n") }
@@ -1176,7 +1164,7 @@ test "the server agrees with the model, however often it's restarted" (
     for event in events {
       match event {
         :step(step) => expect send_step(step) == model.take_step(step)
-        :restart(stop) => restart(stop)
+        :restart(stop) => restart(stop, model_clients)
       }
 
       expect view_of_server(model) == view_of_model(model)
@@ -1242,7 +1230,7 @@ test "whatever fails, a request is carried out in full or not at all, and a conf
     expect model.take_step(step) == "OK" and view_of_model(model) != before
     reply = simulate(() => send_step(step))
 
-    restart(:power_failure)
+    restart(:power_failure, model_clients)
     view = view_of_server(model)
     expect view == view_of_model(model) or (view == before and reply is "" | "ERR down")
   })
