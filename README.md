@@ -124,7 +124,7 @@ The first three are also checked before each change is saved.
 
 ## What's only tested
 The proofs about edits and folders start once a request has been read, and its names' case and hybrid signs have been dropped. They end with the change that's about to be saved, before a reply is worded. So these are only tested:
-- Reading a line, calling the right edit for it, and each reply, including those to `CHAIN`, `GENUS`, `FOLDER`, `LIST` and `COUNT`. src/model.tests compares them with a plain model, and src/main.tests does that for the whole server, across restarts.
+- Reading a line, calling the right edit for it, and each reply, including those to `CHAIN`, `GENUS`, `FOLDER`, `LIST` and `COUNT`. src/model.tests compares them with a plain model, and src/scenes/against_model.tests does that for the whole server, across restarts.
 - `ERR bad` for a name that's typed as mixed, and for a move to a family with no letter. Both come as the line is read, before the refusals that are listed above.
 - The reply to an unfinished line, with input that's cut at every byte, and the log's lines about stranded folders.
 - Ignoring case and hybrid signs, on generated names and on every letter in Unicode that has a case.
