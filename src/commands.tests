@@ -1,4 +1,4 @@
-import ./samples { request, state_after, station_request }
+import ./samples { expect_each, expect_replies, request, state_after, station_request }
 
 fn asters() -> State {
   state_after([
@@ -36,14 +36,12 @@ test "a link can be reversed once its name has been accepted again" {
 
 test "a synonym needs two whole names, and only a known name can be accepted" {
   var state = asters()
-  for line in [
+  expect_each(edit state, "ERR bad", [
     "SYNONYM",
     "SYNONYM A b c D e f",
     "SYNONYM A b c =",
     "SYNONYM A b c = D e f = G h i",
-  ] {
-    expect request(edit state, line) == "ERR bad"
-  }
+  ])
 
   expect request(edit state, "ACCEPT Poaceae Poa annua") == "ERR missing"
 }
@@ -129,9 +127,11 @@ test "a name that a move records is spelled from the move, and from the old name
 test "a synonym in a moved genus records its target's chain, and nothing for its own name" {
   var state = state_after(["NAME A g a", "MOVE A g = B", "SYNONYM A g new = A g target"])
   expect request(edit state, "CHAIN A g new") == "OK 3\nA g new\nA g target\nB g target"
-  for line in ["CHAIN B g new", "ACCEPT A g unknown", "DISPUTE A g unknown"] {
-    expect request(edit state, line) == "ERR missing"
-  }
+  expect_each(edit state, "ERR missing", [
+    "CHAIN B g new",
+    "ACCEPT A g unknown",
+    "DISPUTE A g unknown",
+  ])
 
   for name in ["A g new", "A g target"] {
     expect request(edit state, "ACCEPT {name}") == "ERR moved"
@@ -184,7 +184,7 @@ test "a move and a synonym can't make a loop together, whichever comes first" {
   move = "MOVE Aceraceae Acer = Sapindaceae"
   link_back = "SYNONYM Sapindaceae Acer negundo = Aceraceae Acer negundo"
   var state = state_after(["NAME Aceraceae Acer rubrum"])
-  for (line, reply) in [
+  expect_replies(edit state, [
     ("MOVE Aceraceae Acer = aceraceae", "ERR cycle"),
     (move, "OK"),
     ("MOVE Sapindaceae Acer = Aceraceae", "ERR cycle"),
@@ -194,9 +194,7 @@ test "a move and a synonym can't make a loop together, whichever comes first" {
     (link_back, "OK"),
     (move, "ERR cycle"),
     ("GENUS Aceraceae Acer", "OK moved=- disputed=no"),
-  ] {
-    expect request(edit state, line) == reply
-  }
+  ])
 }
 
 test "a chain follows one move after another, and a second move replaces the first" {
@@ -273,7 +271,7 @@ test "only a damaged folder can be repaired, and it then waits with its station 
   }
 
   expect request(edit state, "REPAIRED damaged") == "OK"
-  for (line, reply) in [
+  expect_replies(edit state, [
     ("REPAIRED damaged", "ERR undamaged"),
     ("REMOVE damaged", "ERR taken"),
     ("ADD damaged Z z z", "ERR exists"),
@@ -282,9 +280,7 @@ test "only a damaged folder can be repaired, and it then waits with its station 
     ("DISPUTE B b b", "OK"),
     ("FOLDER damaged", "OK damaged held s2 B b b = B b b"),
     ("COUNT", "OK waiting=1 held=2 out=1 imaged=1 damaged=0"),
-  ] {
-    expect request(edit state, line) == reply
-  }
+  ])
 }
 
 test "a report on a repaired folder gets the reply that it got before, and changes nothing" {
@@ -375,16 +371,15 @@ test "a name is refused exactly where it's mixed and would be a label or a targe
     expect request(edit state, subject).starts_with(if is_known { "OK " } else { "ERR missing" })
   }
 
-  for line in [
+  reply = if is_known { "OK" } else { "ERR missing" }
+  expect_each(edit state, reply, [
     "ACCEPT {name}",
     "DISPUTE {name}",
     "SETTLE {name}",
     "DISPUTE {typed(words[..2])}",
     "SETTLE {typed(words[..2])}",
     "UNMOVE {typed(words[..2])}",
-  ] {
-    expect request(edit state, line) == if is_known { "OK" } else { "ERR missing" }
-  }
+  ])
 }
 
 test "a move is refused exactly when the genus's second word and the new family are mixed" (

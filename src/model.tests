@@ -1,6 +1,6 @@
 // Compares the program's replies with those of a slow model that's written from the spec's words
 // and README.md. The model follows each chain afresh, and uses none of the program's code.
-import ./samples { request, station_request }
+import ./samples { expect_replies, request, station_request }
 import ./state { State }
 
 // With so few names, folders and stations, random steps often involve the same ones.
@@ -371,7 +371,7 @@ test "after every step, the reply, the queries and the queue are the same as the
   for step in opening_steps(labels, outcome) { take_step(edit state, edit model, step) }
   for step in steps {
     take_step(edit state, edit model, step)
-    for (query, reply) in model.queries() { expect request(edit state, query) == reply }
+    expect_replies(edit state, model.queries())
     expect_same_queue(copy state, copy model)
   }
 }
@@ -411,7 +411,7 @@ test "folders that are damaged and repaired many times go out as the model's do"
       :other(step) => take_step(edit state, edit model, step)
     }
 
-    for (query, reply) in model.queries() { expect request(edit state, query) == reply }
+    expect_replies(edit state, model.queries())
     expect_same_queue(copy state, copy model)
   }
 }
@@ -436,6 +436,6 @@ test "moves and synonyms alone, in any order, give the same chains as the model'
       :unmove(plant) => :unmove(plant, :plain)
     })
 
-    for (query, reply) in model.queries() { expect request(edit state, query) == reply }
+    expect_replies(edit state, model.queries())
   }
 }

@@ -40,8 +40,20 @@ pub fn station_request(edit state: State, station: Str, line: Str) -> Text {
   }
 }
 
-pub fn state_after(lines: [Str]) -> State {
+// Runs each request in turn, and expects the reply that's beside it. The request is in the
+// comparison so that a failure shows which one it was.
+pub fn expect_replies(edit state: State, exchanges: [(Text, Text)]) {
+  for (line, reply) in exchanges { expect (line, request(edit state, line)) == (line, reply) }
+}
+
+pub fn expect_each(edit state: State, reply: Str, lines: [Text]) {
+  expect_replies(edit state, lines.map(line => (line, copy reply)))
+}
+
+pub fn make_edits(edit state: State, lines: [Text]) { expect_each(edit state, "OK", lines) }
+
+pub fn state_after(lines: [Text]) -> State {
   var state = State.new()
-  for line in lines { expect request(edit state, line) == "OK" }
+  make_edits(edit state, lines)
   state
 }

@@ -1,4 +1,4 @@
-import ./samples { request, state_after }
+import ./samples { make_edits, request, state_after }
 
 // Has one station photograph all that it can get, and returns the ids in order.
 fn image_all(edit state: State) -> List<Text> {
@@ -85,9 +85,7 @@ test "a dispute holds back just the folders whose chains pass through it, until 
 
 test "a folder stays held until every dispute in its chain is closed" {
   var state = chain_of_three()
-  for line in ["DISPUTE A a a", "DISPUTE C c c", "SETTLE C c c"] {
-    expect request(edit state, line) == "OK"
-  }
+  make_edits(edit state, ["DISPUTE A a a", "DISPUTE C c c", "SETTLE C c c"])
 
   expect image_all(edit state) == ["b", "c", "z"]
 }
@@ -119,16 +117,14 @@ test "a folder that's disputed while it's out stays with its station, but isn't 
 
 test "a genus's dispute holds back the folders whose chains pass through it, even later ones" {
   var state = chain_of_three()
-  for line in [
+  make_edits(edit state, [
     "DISPUTE b ×B",
     "ADD later B b later",
     "ADD linked L l l",
     "SYNONYM L l l = B b new",
     "ADD other-family Y b b",
     "ADD other-genus B bb b",
-  ] {
-    expect request(edit state, line) == "OK"
-  }
+  ])
 
   expect image_all(edit state) == ["other-genus", "c", "other-family", "z"]
   expect request(edit state, "SETTLE B b") == "OK"
@@ -138,9 +134,13 @@ test "a genus's dispute holds back the folders whose chains pass through it, eve
 test "a genus's dispute and a name's are settled separately" {
   (first, second) = each(("B b", "B b b"), ("B b b", "B b"))
   var state = chain_of_three()
-  for line in ["DISPUTE B b", "DISPUTE B b", "DISPUTE B b b", "SETTLE {first}", "SETTLE {first}"] {
-    expect request(edit state, line) == "OK"
-  }
+  make_edits(edit state, [
+    "DISPUTE B b",
+    "DISPUTE B b",
+    "DISPUTE B b b",
+    "SETTLE {first}",
+    "SETTLE {first}",
+  ])
 
   expect image_all(edit state) == ["c", "z"]
   expect request(edit state, "SETTLE {second}") == "OK"
@@ -157,15 +157,13 @@ fn damage(edit state: State, station: Str, id: Str) {
 test "a repaired folder goes out in its place, by accepted name and then by id" {
   var state = state_after(["ADD F2 Poaceae Poa annua"])
   damage(edit state, "s1", "F2")
-  for line in [
+  make_edits(edit state, [
     "ADD F1 Poaceae Poa annua",
     "ADD F3 Poaceae Poa annua",
     "ADD F4 Betulaceae Betula nana",
     "ADD F5 Rosaceae Rosa canina",
     "REPAIRED F2",
-  ] {
-    expect request(edit state, line) == "OK"
-  }
+  ])
 
   expect image_all(edit state) == ["F4", "F1", "F2", "F3", "F5"]
 }
@@ -173,16 +171,14 @@ test "a repaired folder goes out in its place, by accepted name and then by id" 
 test "several repaired folders go by their names as they now stand, and not by when they came back" {
   var state = chain_of_three()
   for id in ["a", "b", "c", "z"] { damage(edit state, "s1", id) }
-  for line in [
+  make_edits(edit state, [
     "REPAIRED c",
     "REPAIRED a",
     "REPAIRED z",
     "REPAIRED b",
     "SYNONYM Z z z = B z z",
     "ADD new B zz z",
-  ] {
-    expect request(edit state, line) == "OK"
-  }
+  ])
 
   expect image_all(edit state) == ["z", "new", "a", "b", "c"]
 }
