@@ -132,5 +132,5 @@ The proofs about edits and folders start once a request has been read, and its n
 - That a name which an earlier version recorded by `DISPUTE` alone is still known and disputed, that data from before genera gives the same answers, that a folder which was damaged before there were repairs can be repaired, and that a saved mixed name or move to `-` can be put right.
 - Sign-in, one connection for each station, and that no token is sent back, logged or saved.
 - That stations get their turns in the order that they asked, and that none is left waiting or told `NONE` while there's a folder for it.
-- That a large edit can be saved as one change. On the built server, test/run.py tries the largest group that the quotas allow, test/genera.py a genus of 60,000 folders, and slow/huge_genus.py one of 400,000. test/repairs.py damages and repairs 25,000 folders.
+- That a large edit can be saved as one change. On the built server, test/largest_group.py tries the largest group that the quotas allow, test/genera.py a genus of 60,000 folders, and slow/huge_genus.py one of 400,000. test/repairs.py damages and repairs 25,000 folders.
 - That a full server still takes a dispute over 100 folders. test/full_memory.py tries that on the built server, with 30 MB and the longest names.

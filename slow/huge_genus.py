@@ -7,13 +7,12 @@ import pathlib
 import sys
 
 sys.path.append(str(pathlib.Path(__file__).resolve().parent.parent / "test"))
-from harness import Client, edit_in_parallel, start_server
+from harness import Client, Server, edit_in_parallel, expect_counts
 
 FOLDERS = 400_000
 WORD = "각" * 19
 
-server = start_server()
-try:
+with Server():
     curator, genus = Client(), f"old{WORD} genus{WORD}"
     curator.expect(f"NAME {genus} first")
     curator.expect(f"MOVE {genus} = new{WORD}")
@@ -21,6 +20,4 @@ try:
     edit_in_parallel([f"ADD {n:064} {genus} {n // 4}{WORD}" for n in range(FOLDERS)])
     curator.expect(f"SETTLE {genus}")
     curator.expect(f"UNMOVE {genus}")
-    curator.expect("COUNT", f"OK waiting={FOLDERS} held=0 out=0 imaged=0 damaged=0")
-finally:
-    server.kill()
+    expect_counts(waiting=FOLDERS)

@@ -1,9 +1,13 @@
 #!/usr/bin/env python3
-"""Fills the built server's memory with folders and names, and then opens and closes disputes."""
+"""Fills the built server's memory with folders and names, and then opens and closes disputes.
+
+Run it by `stet test --thorough --scripts`. Without --thorough it gets a development build, whose
+larger code counts against the limit, and takes the memory that's kept free for disputes.
+"""
 from concurrent.futures import ThreadPoolExecutor
 from itertools import count
 
-from harness import STATIONS, Client, edit_in_parallel, long_name, start_server
+from harness import STATIONS, Client, Server, edit_in_parallel, long_word
 
 MEMORY = "30M"
 FOLDERS = 100  # the most that a dispute may affect, and still have to work on a full server
@@ -57,13 +61,13 @@ def check_each(command, subjects, newly_held):
         assert count_held() == before + newly_held, f"{command} {subject} missed some folders"
 
 
-server = start_server(STET_MEMORY=MEMORY)
-try:
+with Server(STET_MEMORY=MEMORY) as server:
     Client().expect("ADD A1 Aceraceae Acer rubrum")
     edit_in_parallel([f"ADD B{number} Betulaceae Betula nana" for number in range(10, 40)], 10)
     Client().expect("DISPUTE Betulaceae Betula")
     edit_in_parallel([f"NAME Poaceae Festuca {number}" for number in range(100)], 10)
-    subjects = add_groups("S", "short") + add_groups("L", long_name(0).split()[0][2:])
+    longest = long_word(0)[2:]  # `add_groups` puts up to two bytes in front of it.
+    subjects = add_groups("S", "short") + add_groups("L", longest)
 
     fill_memory("F")
     curator, station = Client(), Client("STATION", STATIONS[0])
@@ -75,12 +79,8 @@ try:
     fill_memory("G")
     check_each("SETTLE", subjects, -FOLDERS)
 
-    server.kill()
-    server.wait()
-    server = start_server(STET_MEMORY=MEMORY)
+    server.kill_and_restart()
     Client().expect("FOLDER A1", "OK A1 held - Aceraceae Acer rubrum = Aceraceae Acer rubrum")
     fill_memory("H")
     check_each("DISPUTE", subjects, FOLDERS)
     check_each("SETTLE", subjects, -FOLDERS)
-finally:
-    server.kill()

@@ -1,34 +1,21 @@
 #!/usr/bin/env python3
 """Moves and disputes large genera on the built server."""
-from harness import MAX_FOLDERS, MAX_NAMES, Client, edit_in_parallel, long_name, start_server
+from harness import (
+    MAX_FOLDERS, MAX_NAMES, Client, Server, edit_in_parallel, expect_counts, long_name, long_word,
+)
 
 GENUS_NAMES, GENUS_FOLDERS = 5_000, 20_000  # what it must be possible to move and dispute
 GROWN_FOLDERS = 60_000  # With long names, this is more than the store's usual limit on a change.
 
 
-def long_word(number):
-    return long_name(number).split()[0]
-
-
-def expect_counts(waiting, held):
-    Client().expect("COUNT", f"OK waiting={waiting} held={held} out=0 imaged=0 damaged=0")
-
-
-def restart():
-    global server
-    server.kill()
-    server.wait()
-    server = start_server()
-
-
-def check_large_genus():
+def check_large_genus(server):
     genus = "Leguminosae Astragalus"
     edit_in_parallel([f"ADD L{n} {genus} s{n % GENUS_NAMES}" for n in range(GENUS_FOLDERS)])
     curator = Client()
     curator.expect(f"MOVE {genus} = Fabaceae")
     curator.expect(f"DISPUTE {genus}")
 
-    restart()
+    server.kill_and_restart()
     expect_counts(waiting=0, held=GENUS_FOLDERS)
     curator = Client()
     curator.expect(f"SETTLE {genus}")
@@ -77,7 +64,7 @@ def check_folder_quota():
     curator.expect("MOVE Full g = Small")
 
 
-def check_grown_genus():
+def check_grown_genus(server):
     """A genus is moved and disputed while it's small, and both can be undone once it has grown."""
     curator, genus = Client(), f"{long_word(0)} {long_word(0)}"
     curator.expect(f"NAME {long_name(0)}")
@@ -91,17 +78,14 @@ def check_grown_genus():
     curator.expect(f"UNMOVE {genus}")
     curator.expect(f"DISPUTE {long_name(0)}")
 
-    restart()
+    server.kill_and_restart()
     held = GROWN_FOLDERS // GENUS_NAMES
     expect_counts(waiting=others + GROWN_FOLDERS - held, held=held)
     Client().expect(f"FOLDER {0:064}", f"OK {0:064} held - {long_name(0)} = {long_name(0)}")
 
 
-server = start_server()
-try:
-    check_large_genus()
+with Server() as server:
+    check_large_genus(server)
     check_one_long_chain()
     check_folder_quota()
-    check_grown_genus()
-finally:
-    server.kill()
+    check_grown_genus(server)

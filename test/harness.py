@@ -16,15 +16,39 @@ def token(name):
     return f"the-secret-token-of-{name}"
 
 
-def start_server(**settings):
-    tokens = {
-        "CURATORS": f"ann:{token('ann')}",
-        "STATIONS": ",".join(f"{name}:{token(name)}" for name in STATIONS),
-    }
-    command = [os.environ["PROGRAM"], "--listen", f"127.0.0.1:{PORT}"]
-    server = subprocess.Popen(command, env=os.environ | tokens | settings, stdout=subprocess.PIPE)
-    assert server.stdout.readline().startswith(b"listening"), "the server didn't start"
-    return server
+class Server:
+    """Runs the server, with these environment variables, until the end of a `with` block."""
+
+    def __init__(self, **settings):
+        tokens = {
+            "CURATORS": f"ann:{token('ann')}",
+            "STATIONS": ",".join(f"{name}:{token(name)}" for name in STATIONS),
+        }
+        self.environment = os.environ | tokens | settings
+
+    def __enter__(self):
+        self.start()
+        return self
+
+    def __exit__(self, *_):
+        self.kill()
+
+    def start(self):
+        command = [os.environ["PROGRAM"], "--listen", f"127.0.0.1:{PORT}"]
+        self.process = subprocess.Popen(command, env=self.environment, stdout=subprocess.PIPE)
+        assert self.process.stdout.readline().startswith(b"listening"), "the server didn't start"
+
+    def kill(self):
+        self.process.kill()
+        self.process.wait()
+
+    def kill_and_restart(self):
+        self.kill()
+        self.start()
+
+    def stop_cleanly(self):
+        self.process.terminate()
+        assert self.process.wait(30) == 0, "the server didn't stop cleanly"
 
 
 class Client:
@@ -57,6 +81,31 @@ def edit_in_parallel(requests, connections=100):
         list(pool.map(send_share, range(connections)))
 
 
+def report_folders(stations, report, seconds=0, limit=None):
+    """Has the stations all take and report folders, each until it's told NONE or has had `limit`.
+
+    Returns each station's ids, in the order that it got them.
+    """
+    def report_share(name):
+        station, ids = Client("STATION", name), []
+        while len(ids) != limit and (reply := station.ask(f"NEXT {seconds}")) != "NONE":
+            assert reply.startswith("OK "), f"{name} got {reply!r}"
+            ids.append(reply.split()[1])
+            station.expect(f"{report} {ids[-1]}")
+        return ids
+
+    with ThreadPoolExecutor(len(stations)) as pool:
+        return list(pool.map(report_share, stations))
+
+
+def expect_counts(waiting=0, held=0, imaged=0):
+    Client().expect("COUNT", f"OK waiting={waiting} held={held} out=0 imaged={imaged} damaged=0")
+
+
+def long_word(number):
+    """It has the most bytes allowed, and Hangul takes three times as many in a name's key."""
+    return f"{number:04x}" + "각" * 20
+
+
 def long_name(number):
-    """Each word has the most bytes allowed, and Hangul takes three times as many in a name's key."""
-    return " ".join([f"{number:04x}" + "각" * 20] * 3)
+    return " ".join([long_word(number)] * 3)

@@ -1,42 +1,8 @@
 #!/usr/bin/env python3
-"""Runs the built server on real sockets, with many stations and the largest allowed group of names."""
-from concurrent.futures import ThreadPoolExecutor
-
-from harness import MAX_FOLDERS, MAX_NAMES, STATIONS, Client, edit_in_parallel, long_name, start_server
-
-SHARE = 50  # how many folders each station takes in check_busy_stations
-
-
-def photograph_all(name):
-    station, ids = Client("STATION", name), []
-    while (reply := station.ask("NEXT 1")) != "NONE":
-        ids.append(reply.split()[1])
-        station.expect(f"IMAGED {ids[-1]}")
-    return ids
-
-
-def check_many_stations():
-    ids = [f"F{number:03}" for number in range(500)]
-    edit_in_parallel([f"ADD {id} Rosaceae Rosa {id}" for id in reversed(ids)])
-    with ThreadPoolExecutor(len(STATIONS)) as pool:
-        shares = list(pool.map(photograph_all, STATIONS))
-
-    assert sorted(sum(shares, [])) == ids, "a folder was skipped or sent twice"
-    assert all(share == sorted(share) for share in shares), "a station's folders were out of order"
-
-
-def check_busy_stations():
-    """On a busy server, a station's change may run before that of one ahead of it in line."""
-    def photograph_share(name):
-        station = Client("STATION", name)
-        for _ in range(SHARE):
-            reply = station.ask("NEXT 0")
-            assert reply.startswith("OK "), f"{name} got {reply!r} while folders were waiting"
-            station.expect(f"IMAGED {reply.split()[1]}")
-
-    edit_in_parallel([f"ADD B{number} Poaceae Poa annua" for number in range(SHARE * len(STATIONS))])
-    with ThreadPoolExecutor(len(STATIONS)) as pool:
-        list(pool.map(photograph_share, STATIONS))
+"""Builds and edits the largest group of names and folders that the quotas allow, on the built server."""
+from harness import (
+    MAX_FOLDERS, MAX_NAMES, STATIONS, Client, Server, edit_in_parallel, expect_counts, long_name,
+)
 
 
 def check_largest_group():
@@ -91,24 +57,15 @@ def check_respelling():
     curator.expect(f"FOLDER {1:064}", f"OK {1:064} held - {long_name(1)} = {leaf.upper()}")
 
 
-server = start_server()
-try:
-    check_many_stations()
-    check_busy_stations()
+with Server() as server:
     check_largest_group()
     check_joining_groups()
     check_largest_changes()
     check_respelling()
 
-    server.kill()
-    server.wait()
-    server = start_server()
-    curator, imaged = Client(), 501 + SHARE * len(STATIONS)
-    curator.expect("COUNT", f"OK waiting=0 held={MAX_FOLDERS - 1} out=0 imaged={imaged} damaged=0")
-    curator.expect(f"SETTLE {long_name(MAX_NAMES - 1)}")
-    curator.expect("COUNT", f"OK waiting={MAX_FOLDERS - 1} held=0 out=0 imaged={imaged} damaged=0")
-
-    server.terminate()
-    assert server.wait(30) == 0, "the server didn't stop cleanly"
-finally:
-    server.kill()
+    # `check_joining_groups` imaged one folder, and the dispute holds back the rest.
+    server.kill_and_restart()
+    expect_counts(held=MAX_FOLDERS - 1, imaged=1)
+    Client().expect(f"SETTLE {long_name(MAX_NAMES - 1)}")
+    expect_counts(waiting=MAX_FOLDERS - 1, imaged=1)
+    server.stop_cleanly()
