@@ -16,6 +16,10 @@ def token(name):
     return f"the-secret-token-of-{name}"
 
 
+def server_command(port):
+    return [os.environ["PROGRAM"], "--listen", f"127.0.0.1:{port}"]
+
+
 class Server:
     """Runs the server, with these environment variables, until the end of a `with` block."""
 
@@ -34,7 +38,7 @@ class Server:
         self.kill()
 
     def start(self):
-        command = [os.environ["PROGRAM"], "--listen", f"127.0.0.1:{PORT}"]
+        command = server_command(PORT)
         self.process = subprocess.Popen(command, env=self.environment, stdout=subprocess.PIPE)
         assert self.process.stdout.readline().startswith(b"listening"), "the server didn't start"
 

@@ -1,7 +1,7 @@
 // What a station is sent, and how long it waits.
 import server/scenarios { checkpoint, send_sigterm, wait }
 import ../main {
-  expect_each, make_edits, receive, restart, send, sign_in, sign_in_all, with_server,
+  expect_each, image, make_edits, receive, restart, send, sign_in, sign_in_all, with_server,
 }
 
 with scenarios
@@ -22,6 +22,17 @@ test "a station is told the name on its folder and the accepted one, even after 
     expect send("s1", "NEXT") == "OK F1 Aceraceae Acer rubrum = Sapindaceae Acer rubrum"
     expect send("s1", "IMAGED F1") == "OK"
     expect send("s1", "NEXT 0") == "NONE"
+  })
+}
+
+test "an accented letter goes out after the plain one, and ø after z" {
+  with_server(() => {
+    sign_in("s1")
+    for at, epithet in ["ø", "zz", "f", "ë", "ez"] {
+      make_edits(["ADD F{at + 1} Poaceae Poa {epithet}"])
+    }
+
+    for id in ["F5", "F4", "F3", "F2", "F1"] { image(id) }
   })
 }
 

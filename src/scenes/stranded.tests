@@ -35,6 +35,20 @@ test "the log says when renaming a station strands its folders, and the old name
   })
 }
 
+test "a damaged folder is only logged as stranded at the start after its repair" {
+  with_server(() => {
+    sign_in("s1")
+    make_edits(["ADD F1 Poaceae Poa annua"])
+    damage("F1")
+
+    since = checkpoint()
+    expect restart_with_stations(["s2"]).is_empty()
+    make_edits(["REPAIRED F1"])
+    expect not since.was_logged("stranded")
+    expect restart_with_stations(["s2"]) == ["stranded station=s1 folders=1"]
+  })
+}
+
 test "the log shows a stranded station's name as it was given, even if a curator now has it" {
   name = each("bo", "north@kew", "a=b\\c", "n".repeat(255))
   with_server(() => {
