@@ -23,10 +23,8 @@ pub fn apply(edit state: State, change: Edit) {
     :name(name) => state.spell(name)
     :synonym(name, target) => state.make_synonym(name, target)
     :accept(name) => state.accept(name)
-    :dispute(name) => state.dispute(name)
-    :settle(name) => state.settle(name)
-    :dispute_genus(genus) => state.set_genus_disputed(genus, true)
-    :settle_genus(genus) => state.set_genus_disputed(genus, false)
+    :set_disputed(:name(key), is_disputed) => state.set_name_disputed(key, is_disputed)
+    :set_disputed(:genus(genus), is_disputed) => state.set_genus_disputed(genus, is_disputed)
     :move(genus, family) => state.move_genus(genus, family)
     :unmove(genus) => state.unmove(genus)
   }

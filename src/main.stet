@@ -25,8 +25,7 @@ claim never uses Folders.repair except [State.repair_folder]
 claim never uses State.spell except [commands.apply]
 claim never uses State.make_synonym except [commands.apply]
 claim never uses State.accept except [commands.apply]
-claim never uses State.dispute except [commands.apply]
-claim never uses State.settle except [commands.apply]
+claim never uses State.set_name_disputed except [commands.apply]
 claim never uses State.set_genus_disputed except [commands.apply]
 claim never uses State.move_genus except [commands.apply]
 claim never uses State.unmove except [commands.apply]

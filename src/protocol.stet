@@ -17,12 +17,12 @@ pub type Edit =
   | name(Name)
   | synonym(name: Name, target: Name)
   | accept(Key)
-  | dispute(Key)
-  | settle(Key)
-  | dispute_genus(Genus)
-  | settle_genus(Genus)
+  | set_disputed(subject: Subject, is_disputed: Bool)
   | move(genus: Genus, family: Family)
   | unmove(Genus)
+
+// What a dispute is about.
+pub type Subject = name(Key) | genus(Genus)
 
 pub type Query =
   | chain(Key)
@@ -57,14 +57,8 @@ pub fn parse(line: [u8]) -> Request {
       :edit_herbarium(:synonym(parse_name(arguments[..at]), target))
     }
     "ACCEPT" => :edit_herbarium(:accept(parse_name(arguments).key))
-    "DISPUTE" => match names.parse_genus(arguments) {
-      some(genus) => :edit_herbarium(:dispute_genus(genus))
-      none => :edit_herbarium(:dispute(parse_name(arguments).key))
-    }
-    "SETTLE" => match names.parse_genus(arguments) {
-      some(genus) => :edit_herbarium(:settle_genus(genus))
-      none => :edit_herbarium(:settle(parse_name(arguments).key))
-    }
+    "DISPUTE" => :edit_herbarium(:set_disputed(parse_subject(arguments), true))
+    "SETTLE" => :edit_herbarium(:set_disputed(parse_subject(arguments), false))
     "MOVE" => {
       at = arguments.find("=") else fail Refusal.bad
       genus = parse_genus(arguments[..at])
@@ -118,3 +112,7 @@ fn parse_unmixed_name(words: [Str]) -> Name {
 }
 
 fn parse_genus(words: [Str]) -> Genus { names.parse_genus(words) else fail Refusal.bad }
+
+fn parse_subject(words: [Str]) -> Subject {
+  if names.parse_genus(words) is some(genus) { :genus(genus) } else { :name(parse_name(words).key) }
+}

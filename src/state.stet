@@ -199,26 +199,16 @@ pub fn State.accept(edit self, key: Key) {
 
 // An unknown name may be a typing mistake. A dispute about it would hold nothing back, and a folder
 // can't be called back once it's out, so the curator has to be told.
-pub fn State.dispute(edit self, key: Key) {
+pub fn State.set_name_disputed(edit self, key: Key, is_disputed: Bool) {
   spec before = old self
+  claim if succeeds and before.is_valid() { @is_valid() }
   claim if before.taxonomy.knows(key) { succeeds } else { fails :missing }
-  claim if succeeds { @taxonomy.sets_dispute(before.taxonomy, key, true) }
+  claim if succeeds { @taxonomy.sets_dispute(before.taxonomy, key, is_disputed) }
   claim @taxonomy.has_same_names(before.taxonomy) and @taxonomy.has_same_links(before.taxonomy)
   claim @folders.differs_only_in_filing(before.folders)
 
   if not @taxonomy.has(key) { fail Refusal.missing }
-  @refile(@taxonomy.set_disputed(key, true))
-}
-
-pub fn State.settle(edit self, key: Key) {
-  spec before = old self
-  claim succeeds == before.taxonomy.knows(key)
-  claim if succeeds { @taxonomy.sets_dispute(before.taxonomy, key, false) }
-  claim @taxonomy.has_same_names(before.taxonomy) and @taxonomy.has_same_links(before.taxonomy)
-  claim @folders.differs_only_in_filing(before.folders)
-
-  if not @taxonomy.has(key) { fail Refusal.missing }
-  @refile(@taxonomy.set_disputed(key, false))
+  @refile(@taxonomy.set_name_disputed(key, is_disputed))
 }
 
 pub fn State.set_genus_disputed(edit self, genus: Genus, is_disputed: Bool) {

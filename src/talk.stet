@@ -121,9 +121,7 @@ fn respond(edit connection: listener.Connection, client: Client, request: Reques
 fn save_edit(change: Edit) {
   has_room = config.has_memory_for_growth(room_for_disputes)
   database.change(rules.no_caller(), (state, tx) => {
-    if change is :dispute(_) | :settle(_) | :dispute_genus(_) | :settle_genus(_) {
-      tx.allow_when_full()
-    }
+    if change is :set_disputed(_, _) { tx.allow_when_full() }
 
     // Any other refusal comes first, so that an ADD that's sent again still gets ERR exists.
     lacks_room = not has_room and adds_data(state, change)
@@ -136,8 +134,7 @@ fn adds_data(state: State, change: Edit) -> Bool {
   match change {
     :add(_, _) | :synonym(_, _) | :move(_, _) => true
     :name(name) => not state.taxonomy.has(name.key)
-    :remove(_) | :repair(_) | :accept(_) | :unmove(_) => false
-    :dispute(_) | :settle(_) | :dispute_genus(_) | :settle_genus(_) => false
+    :remove(_) | :repair(_) | :accept(_) | :unmove(_) | :set_disputed(_, _) => false
   }
 }
 

@@ -230,8 +230,8 @@ pub fn Taxonomy.accept(edit self, key: Key) -> List<Key> {
   @refresh_from([key])
 }
 
-// Opens or closes a dispute. Returns the names whose filing may have changed.
-pub fn Taxonomy.set_disputed(edit self, key: Key, is_disputed: Bool) -> List<Key> {
+// Opens or closes a name's dispute. Returns the names whose filing may have changed.
+pub fn Taxonomy.set_name_disputed(edit self, key: Key, is_disputed: Bool) -> List<Key> {
   claim @sets_dispute(old self, key, is_disputed)
   claim @has_same_names(old self) and @has_same_links(old self)
   claim if old @is_valid() { @is_valid() }
