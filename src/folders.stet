@@ -1,4 +1,6 @@
-// The specimen folders, and the order in which stations get them.
+// The specimen folders: their stages, the table that holds them, and the edits to it.
+part folder_queue, folder_rules
+
 import server/store
 import ./names { Key }
 import ./refusal { Refusal }
@@ -12,6 +14,8 @@ pub type FolderId = Text where 1 <= it.size <= 64 and it.bytes.all(is_id_byte)
 fn is_id_byte(byte: u8) -> Bool {
   byte.is_letter() or byte.is_digit() or id_punctuation.has(byte)
 }
+
+// ## Stages
 
 pub type Outcome = imaged | damaged
 
@@ -37,20 +41,6 @@ pub fn Folder.station(self) -> Text? {
   }
 }
 
-spec fn Folder.is_queued(self) -> Bool { @stage is :waiting and not @filing.is_held }
-
-spec fn Folder.is_requeued_for(self, station: Str) -> Bool {
-  @stage is :repaired(holder) and holder == station and not @filing.is_held
-}
-
-spec fn Folder.is_queued_for(self, station: Str) -> Bool {
-  @is_queued() or @is_requeued_for(station)
-}
-
-spec fn Folder.is_unreported_by(self, station: Str) -> Bool {
-  @stage is :out(holder) and holder == station and not @filing.is_held
-}
-
 // A folder's stage, as a curator sees it.
 pub type Status = waiting | held | out | imaged | damaged
 
@@ -62,6 +52,8 @@ pub fn Folder.status(self) -> Status {
     :finished(_, :damaged) => :damaged
   }
 }
+
+// ## The table
 
 data FolderIndexes {
   status: store.Index<Text>,
@@ -92,74 +84,17 @@ pub Folders is store.Tables
 
 pub fn Folders.new() -> Folders { Folders {} }
 
-// Whether the change from `before` keeps the four rules below. They share one walk, since an edit
-// to a name may refile thousands of folders.
-pub fn Folders.keeps_rules(self, before: Folders) -> Bool {
-  @rows.all_changes(before.rows, (id, was, now) => {
-    keeps_station(was, now)
-      and keeps_label(was, now)
-      and moves_forward(was, now)
-      and follows_queue(before, id, was, now)
-  })
-}
-
-// A folder that had been handed out is still there, with the same station.
-fn keeps_station(was: Folder?, now: Folder?) -> Bool {
-  was?.station() is none or now?.station() == was?.station()
-}
-
-fn keeps_label(was: Folder?, now: Folder?) -> Bool {
-  was is none or now is none or now?.label == was?.label
-}
-
-// A folder stays at its stage or goes on to the next. A report is final, unless it's of damage that
-// has been repaired.
-fn moves_forward(was: Folder?, now: Folder?) -> Bool {
-  match (was?.stage, now?.stage) {
-    (none, some(:waiting))
-      | (some(:waiting), none | some(:out(_)))
-      | (some(:out(_)), some(:finished(_, _)))
-      | (some(:finished(_, :damaged)), some(:repaired(_)))
-      | (some(:repaired(_)), some(:out(_))) => true
-    (old_stage, new_stage) => old_stage == new_stage
-  }
-}
-
-// A folder that leaves the queue was the first of those that its station could get.
-fn follows_queue(before: Folders, id: Str, was: Folder?, now: Folder?) -> Bool {
-  station = now?.station() else return true
-  was_in_queue = was?.stage is none | some(:waiting | :repaired(_))
-  not was_in_queue or now?.stage == was?.stage or before.first_for(station) == id
-}
+// ## Lookups
 
 pub spec fn Folders.row(self, id: Text) -> Folder? { @rows.row(id) }
-
-// Whether each folder that was imaged `before` still is.
-pub spec fn Folders.keeps_imaged(self, before: Folders) -> Bool {
-  every id: Text {
-    if before.row(id)?.stage is some(:finished(_, :imaged)) {
-      @row(id)?.stage == before.row(id)?.stage
-    }
-  }
-}
-
-pub spec fn Folders.differs_only_at(self, before: Folders, id: Text) -> Bool {
-  every other: Text { other == id or @row(other) == before.row(other) }
-}
-
-pub spec fn Folders.differs_only_in_stage_of(self, before: Folders, id: Text) -> Bool {
-  @differs_only_at(before, id)
-    and @row(id)?.label == before.row(id)?.label
-    and @row(id)?.filing == before.row(id)?.filing
-}
 
 pub fn Folders.folder(self, id: Str) -> Folder { @rows.get(id) else fail Refusal.missing }
 
 pub fn Folders.count(self, status: Status) -> Int { @rows.count_by(it => it.status, status.name) }
 
-// Counts the folders that each station has yet to finish, and no other can. It reads every row,
-// since the indexes by station leave out those that a dispute holds back.
-pub fn Folders.count_unfinished(self) -> Map<Text, Int> {
+// Counts each station's folders that are out or repaired, which no other station can get. It reads
+// every row, since the indexes by station leave out those that a dispute holds back.
+pub fn Folders.count_outstanding(self) -> Map<Text, Int> {
   var counts = Map<Text, Int>()
   for row in @rows.all() {
     if row.value().stage is :out(station) | :repaired(station) { counts.increment(station) }
@@ -186,6 +121,8 @@ pub fn Folders.count_under(self, accepted: Key) -> Int {
 pub fn Folders.list(self, status: Status, after: Str, limit: Size) -> List<(Text, Folder)> {
   @rows.all_with_key(it => it.status, status.name).after(after).limit(limit).to_list()
 }
+
+// ## Edits
 
 pub fn Folders.add(edit self, id: Str, label: Key, filing: Filing) {
   if @rows.has(id) { fail Refusal.exists }
@@ -229,13 +166,6 @@ pub fn Folders.refile(edit self, label: Key, filing: Filing) {
   }
 }
 
-pub spec fn Folders.differs_only_in_filing(self, before: Folders) -> Bool {
-  every id: Text {
-    @rows.row(id)?.label == before.rows.row(id)?.label
-      and @rows.row(id)?.stage == before.rows.row(id)?.stage
-  }
-}
-
 // Returns the id of the folder that a station should photograph now. Until the station reports it,
 // that's the same one each time, so a lost reply doesn't lose a folder. If a dispute holds that
 // folder back, the station gets others meanwhile.
@@ -244,85 +174,6 @@ pub fn Folders.hand_out(edit self, station: Str) -> Text? {
   id = try @first_for(station)
   _ = @rows.update(id, folder => { folder.stage = :out(station) })
   id
-}
-
-pub fn Folders.has_unreported(self, station: Str) -> Bool { @first_unreported(station) is not none }
-
-fn Folders.first_unreported(self, station: Str) -> Text? {
-  claim if result is some(id) {
-    @rows.row(id) is some(folder) and folder.is_unreported_by(station)
-  }
-
-  claim every other: Text {
-    if @rows.row(other) is some(rival) and rival.is_unreported_by(station) {
-      result is some(id) and id <= other
-    }
-  }
-
-  @rows.all_with_key(it => it.unreported, station).limit(1).keys().first()
-}
-
-// Returns the first of the waiting folders that a station can get, which leaves out the repaired
-// ones of other stations.
-pub fn Folders.first_for(self, station: Str) -> Text? {
-  claim if result is some(id) {
-    @rows.row(id) is some(folder) and folder.is_queued_for(station)
-  }
-
-  claim every other: Text {
-    if @rows.row(other) is some(rival) and rival.is_queued_for(station) {
-      result is some(id)
-        and @rows.row(id) is some(folder)
-        and (folder.filing.accepted, id) <= (rival.filing.accepted, other)
-    }
-  }
-
-  repaired = @first_repaired(station) else return @first_in_queue()
-  queued = @first_in_queue() else return repaired
-  if @sort_key(repaired) < @sort_key(queued) { repaired } else { queued }
-}
-
-pub fn Folders.has_repaired(self, station: Str) -> Bool { @first_repaired(station) is not none }
-
-pub fn Folders.is_repaired_next(self, station: Str) -> Bool {
-  @first_repaired(station) is some(id) and @first_for(station) == id
-}
-
-fn Folders.sort_key(self, id: Text) -> (Key, Text) {
-  folder = @rows.get(id) else panic("the id came from an index")
-  (folder.filing.accepted, id)
-}
-
-fn Folders.first_repaired(self, station: Str) -> Text? {
-  claim if result is some(id) {
-    @rows.row(id) is some(folder) and folder.is_requeued_for(station)
-  }
-
-  claim every other: Text {
-    if @rows.row(other) is some(rival) and rival.is_requeued_for(station) {
-      result is some(id)
-        and @rows.row(id) is some(folder)
-        and (folder.filing.accepted, id) <= (rival.filing.accepted, other)
-    }
-  }
-
-  first = try @rows.all_by(it => it.repaired).under(station).limit(1).values().first()
-  @rows.all_with_key(it => it.repaired, (station, first.filing.accepted)).limit(1).keys().first()
-}
-
-pub fn Folders.first_in_queue(self) -> Text? {
-  claim if result is some(id) { @rows.row(id) is some(folder) and folder.is_queued() }
-  claim every other: Text {
-    if @rows.row(other) is some(rival) and rival.is_queued() {
-      result is some(id)
-        and @rows.row(id) is some(folder)
-        and (folder.filing.accepted, id) <= (rival.filing.accepted, other)
-    }
-  }
-
-  // A proof only knows that ties come in order of id when the walk is over a single key.
-  first = try @rows.all_by(it => it.queue).limit(1).values().first()
-  @rows.all_with_key(it => it.queue, first.filing.accepted).limit(1).keys().first()
 }
 
 // A report may be repeated, in case its reply was lost. That mustn't undo a repair.

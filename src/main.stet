@@ -37,7 +37,7 @@ data Options is cli.Cli {
 
 // A folder never goes to a second station, so one whose station can't sign in is stuck.
 fn log_stranded_folders(tokens: access.Tokens) {
-  for station, count in database.state().folders.count_unfinished() {
+  for station, count in database.state().folders.count_outstanding() {
     if tokens.has_station(station) { continue }
 
     // `Log.line` would put a name such as north@kew in quotes. A name is one printable word.

@@ -269,7 +269,7 @@ fn Model.with_status(self, status: Str) -> List<Slot> {
 }
 
 // Counts a station's folders that are out, or repaired and not yet out again.
-pub fn Model.unfinished_count(self, station: Station) -> Int {
+pub fn Model.outstanding_count(self, station: Station) -> Int {
   @folders.count(
     (_, folder) => folder.station == station and (folder.outcome is none or folder.is_repaired)
   )

@@ -59,7 +59,7 @@ test "whichever stations are left out, the log counts each folder that only they
     model = model_after(opening_steps(labels, outcome) + repairs + steps)
     var kept: List<Text> = ["s3"], warnings = List<Text>()
     for at, station in Station.all {
-      count = model.unfinished_count(station)
+      count = model.outstanding_count(station)
       if is_kept[at] {
         kept.push(station.name)
       } else if count > 0 {
