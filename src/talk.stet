@@ -2,23 +2,18 @@
 import error
 import net
 import tasks
-import server/config
 import server/listener
 import server/rules
 import server/saved_state
 import ./access { Client, Seats, Tokens }
 import ./commands
-import ./protocol { Edit, Request }
+import ./protocol { Request }
 import ./refusal { Refusal }
+import ./saving
 import ./state { database, State }
 import ./waiting
 
 const max_line_size = 1_024
-
-// Enough memory to work out and save a dispute over 100 folders, each with a name of the longest
-// kind. That takes about 1 MB. The rest is for the program's code, which counts against a limit as
-// small as the 30 MB that test/full_memory.py tries.
-const room_for_disputes = 4_500_000
 
 pub const options: listener.Options = listener.Options {
   request_read_timeout: 30s,
@@ -100,7 +95,7 @@ fn respond(edit connection: listener.Connection, client: Client, request: Reques
     :query(query) => commands.answer(database.state(), query)
     :edit_herbarium(change) => {
       client.check_role(:curator)
-      save_edit(change)
+      saving.save_edit(change)
       waiting.wake_stations()
       "OK"
     }
@@ -113,28 +108,6 @@ fn respond(edit connection: listener.Connection, client: Client, request: Reques
       database.change(rules.no_caller(), (state, _) => state.report(id, client.name, outcome))
       "OK"
     }
-  }
-}
-
-// A dispute has to work when memory is full, or its folders would go out. The store then only lets
-// the smallest changes through, so edits that add data are refused before it gets that far.
-fn save_edit(change: Edit) {
-  has_room = config.has_memory_for_growth(room_for_disputes)
-  database.change(rules.no_caller(), (state, tx) => {
-    if change is :set_disputed(_, _) { tx.allow_when_full() }
-
-    // Any other refusal comes first, so that an ADD that's sent again still gets ERR exists.
-    lacks_room = not has_room and adds_data(state, change)
-    commands.apply(edit state, change)
-    if lacks_room { fail error.new(507, "memory is full, so nothing was saved") }
-  })
-}
-
-fn adds_data(state: State, change: Edit) -> Bool {
-  match change {
-    :add(_, _) | :synonym(_, _) | :move(_, _) => true
-    :name(name) => not state.taxonomy.has(name.key)
-    :remove(_) | :repair(_) | :accept(_) | :unmove(_) | :set_disputed(_, _) => false
   }
 }
 
