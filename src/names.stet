@@ -41,6 +41,8 @@ pub fn is_mixed(spelling: Str) -> Bool {
   scripts.has(:latin) and (scripts.has(:greek) or scripts.has(:cyrillic))
 }
 
+pub fn has_letter(spelling: Str) -> Bool { spelling.char_list().any(unicode.is_letter) }
+
 // Reads a family, a genus and an epithet.
 pub fn parse(words: [Str]) -> Name? {
   parts = try join_signs(words)
@@ -60,11 +62,9 @@ pub fn parse_genus(words: [Str]) -> Genus? {
   Genus { family: try word_key(family), name: try word_key(name) }
 }
 
-// Reads the family of a move. It needs a letter, or it could be the "-" that stands for no move.
 pub fn parse_family(words: [Str]) -> Family? {
   parts = try join_signs(words)
   [spelling] = parts else return none
-  if not spelling.char_list().any(unicode.is_letter) { return none }
   Family { key: try word_key(spelling), spelling }
 }
 

@@ -59,14 +59,7 @@ pub fn parse(line: [u8]) -> Request {
     "ACCEPT" => :edit_herbarium(:accept(parse_name(arguments).key))
     "DISPUTE" => :edit_herbarium(:set_disputed(parse_subject(arguments), true))
     "SETTLE" => :edit_herbarium(:set_disputed(parse_subject(arguments), false))
-    "MOVE" => {
-      at = arguments.find("=") else fail Refusal.bad
-      genus = parse_genus(arguments[..at])
-      family = names.parse_family(arguments[at + 1..]) else fail Refusal.bad
-      second_word = arguments[at - 1]
-      if names.is_mixed("{family.spelling} {second_word}") { fail Refusal.bad }
-      :edit_herbarium(:move(genus, family))
-    }
+    "MOVE" => :edit_herbarium(parse_move(arguments))
     "UNMOVE" => :edit_herbarium(:unmove(parse_genus(arguments)))
     "CHAIN" => :query(:chain(parse_name(arguments).key))
     "GENUS" => :query(:genus(parse_genus(arguments)))
@@ -82,6 +75,21 @@ pub fn parse(line: [u8]) -> Request {
     "DAMAGED" => :report(parse_only_id(arguments), :damaged)
     else => fail Refusal.unknown
   }
+}
+
+fn parse_move(words: [Str]) -> Edit {
+  at = words.find("=") else fail Refusal.bad
+  genus = parse_genus(words[..at])
+  family = names.parse_family(words[at + 1..]) else fail Refusal.bad
+
+  // A family with no letter could be the "-" that stands for no move.
+  if not names.has_letter(family.spelling) { fail Refusal.bad }
+
+  // The moved names will begin with these two words. `genus` won't do for the second, since it has
+  // lost its case, and that can change a letter's script.
+  genus_as_typed = words[at - 1]
+  if names.is_mixed("{family.spelling} {genus_as_typed}") { fail Refusal.bad }
+  :move(genus, family)
 }
 
 fn parse_timeout(words: [Str]) -> Duration {
