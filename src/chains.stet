@@ -78,7 +78,7 @@ pub spec fn Taxonomy.has_same_names(self, before: Taxonomy) -> Bool {
   every key: Key { @spelling_of(key) == before.spelling_of(key) }
 }
 
-pub spec fn Taxonomy.has_same_links(self, before: Taxonomy) -> Bool {
+pub spec fn Taxonomy.has_same_links_and_moves(self, before: Taxonomy) -> Bool {
   (every key: Key { @link_of(key) == before.link_of(key) })
     and (every genus: Genus { @move_of(genus) == before.move_of(genus) })
 }
@@ -178,7 +178,7 @@ spec fn Taxonomy.is_current(self, key: Key) -> Bool {
     and entry.filing.is_held == (is_disputed or next.filing.is_held)
 }
 
-// Every link leads to a smaller depth, so a valid table has no loops.
+// Every link or move leads to a smaller depth, so a valid table has no loops.
 pub spec fn Taxonomy.is_valid(self) -> Bool {
   every key: Key { @is_current(key) }
 }
@@ -214,13 +214,13 @@ pub proof fn chain_ends_at_filing(taxonomy: Taxonomy, key: Key) {
 }
 
 // A known name's chain depends only on the links and moves.
-pub proof fn same_links_same_chain(first: Taxonomy, second: Taxonomy, key: Key) {
-  require first.is_valid() and second.is_valid() and second.has_same_links(first)
+pub proof fn chain_is_unchanged(first: Taxonomy, second: Taxonomy, key: Key) {
+  require first.is_valid() and second.is_valid() and second.has_same_links_and_moves(first)
   require first.knows(key) and second.knows(key)
   claim second.chain_of(key) == first.chain_of(key)
   decreases first.depth_of(key)
 
-  if first.target_of(key) is some(target) { same_links_same_chain(first, second, target) }
+  if first.target_of(key) is some(target) { chain_is_unchanged(first, second, target) }
 }
 
 // A name has only one chain, and a genus only one route.
@@ -238,7 +238,7 @@ proof fn one_route(taxonomy: Taxonomy, genus: Genus, first: [Genus], second: [Ge
   prove every i in 0..min(first.size, second.size) { first[i] == second[i] }
 }
 
-// Each link leads to a smaller depth, so a chain can't stay among a loop's names.
+// Each link or move leads to a smaller depth, so a chain can't stay among a loop's names.
 pub proof fn valid_has_no_loop(taxonomy: Taxonomy) {
   require taxonomy.is_valid()
   claim not taxonomy.has_loop()

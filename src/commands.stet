@@ -34,7 +34,7 @@ pub fn answer(state: State, query: Query) -> Text {
   match query {
     :chain(key) => {
       if not state.taxonomy.has(key) { fail Refusal.missing }
-      listing(state.taxonomy.chain(key).map(link => chain_line(state, link)))
+      listing(state.taxonomy.chain(key).map(name => chain_line(state, name)))
     }
     :genus(genus) => {
       if not state.taxonomy.has_genus(genus) { fail Refusal.missing }

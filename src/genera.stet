@@ -32,7 +32,7 @@ pub fn Taxonomy.names_in(self, genus: Genus) -> List<Key> {
 // Opens or closes a genus's dispute. Returns the names whose filing may have changed.
 pub fn Taxonomy.set_genus_disputed(edit self, genus: Genus, is_disputed: Bool) -> List<Key> {
   claim @sets_genus_dispute(old self, genus, is_disputed)
-  claim @has_same_names(old self) and @has_same_links(old self)
+  claim @has_same_names(old self) and @has_same_links_and_moves(old self)
   claim if old @is_valid() { @is_valid() }
   claim @lists_changes(old self, result)
 
@@ -40,7 +40,7 @@ pub fn Taxonomy.set_genus_disputed(edit self, genus: Genus, is_disputed: Bool) -
   @refresh_from(@deepest_first(genus))
 }
 
-// The names in a genus, in the order that suits `refresh_from` if no chain has gained a link.
+// The names in a genus, in the order that suits `refresh_from` if no chain has gained a step.
 fn Taxonomy.deepest_first(self, genus: Genus) -> List<Key> {
   @names_in(genus).sorted_by(key => -@entry(key).depth)
 }
@@ -124,7 +124,9 @@ pub fn Taxonomy.move_genus(edit self, genus: Genus, family: Family) -> List<Key>
 
 // Records each name that the chains from a moved genus need.
 fn Taxonomy.record_moved_names(edit self, genus: Genus) {
-  claim @adds_names(old self, []) and @has_same_links(old self) and @has_same_disputes(old self)
+  claim @adds_names(old self, [])
+    and @has_same_links_and_moves(old self)
+    and @has_same_disputes(old self)
   claim @lists_changes(old self, [])
   claim every key: Key {
     if (old self).is_current(key) { @is_current(key) }
@@ -163,7 +165,7 @@ pub fn Taxonomy.unmove(edit self, genus: Genus) -> List<Key> {
 }
 
 // Returns the names in the chains of `starts`, each before its target, and fails if a chain loops.
-// It follows each link once, however many of the chains share it.
+// It follows each link or move once, however many of the chains share it.
 fn Taxonomy.chains_from(self, starts: [Key]) -> List<Key> {
   claim if succeeds {
     every start in starts { result.has(start) }

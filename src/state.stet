@@ -92,7 +92,8 @@ pub fn State.add_folder(edit self, id: Str, label: Name) {
 
   claim @folders.differs_only_at(before.folders, id)
   claim @taxonomy.adds_names(before.taxonomy, [label])
-  claim @taxonomy.has_same_links(before.taxonomy) and @taxonomy.has_same_disputes(before.taxonomy)
+  claim @taxonomy.has_same_links_and_moves(before.taxonomy)
+    and @taxonomy.has_same_disputes(before.taxonomy)
 
   @taxonomy.record(label)
   entry = @taxonomy.entry(label.key)
@@ -137,7 +138,8 @@ pub fn State.spell(edit self, name: Name) {
   }
 
   claim @taxonomy.sets_spelling(before.taxonomy, name)
-  claim @taxonomy.has_same_links(before.taxonomy) and @taxonomy.has_same_disputes(before.taxonomy)
+  claim @taxonomy.has_same_links_and_moves(before.taxonomy)
+    and @taxonomy.has_same_disputes(before.taxonomy)
   claim identical(@folders, before.folders)
 
   // No folder gets past a dispute, or is held back or misfiled, because a name was respelled.
@@ -148,7 +150,7 @@ pub fn State.spell(edit self, name: Name) {
     }
   } by {
     if before.is_valid() and @folders.row(id) is some(folder) {
-      taxonomy.same_links_same_chain(before.taxonomy, @taxonomy, folder.label)
+      taxonomy.chain_is_unchanged(before.taxonomy, @taxonomy, folder.label)
     }
   }
 
@@ -204,7 +206,8 @@ pub fn State.set_name_disputed(edit self, key: Key, is_disputed: Bool) {
   claim if succeeds and before.is_valid() { @is_valid() }
   claim if before.taxonomy.knows(key) { succeeds } else { fails :missing }
   claim if succeeds { @taxonomy.sets_dispute(before.taxonomy, key, is_disputed) }
-  claim @taxonomy.has_same_names(before.taxonomy) and @taxonomy.has_same_links(before.taxonomy)
+  claim @taxonomy.has_same_names(before.taxonomy)
+    and @taxonomy.has_same_links_and_moves(before.taxonomy)
   claim @folders.differs_only_in_filing(before.folders)
 
   if not @taxonomy.has(key) { fail Refusal.missing }
@@ -219,7 +222,8 @@ pub fn State.set_genus_disputed(edit self, genus: Genus, is_disputed: Bool) {
     @taxonomy.sets_genus_dispute(before.taxonomy, genus, is_disputed)
   }
 
-  claim @taxonomy.has_same_names(before.taxonomy) and @taxonomy.has_same_links(before.taxonomy)
+  claim @taxonomy.has_same_names(before.taxonomy)
+    and @taxonomy.has_same_links_and_moves(before.taxonomy)
   claim @folders.differs_only_in_filing(before.folders)
 
   if not @taxonomy.has_genus(genus) { fail Refusal.missing }
@@ -311,7 +315,7 @@ fn State.check_genus_quotas(self, genus: Genus) {
 
 // ## Stations
 
-// These three go by the links and disputes themselves, and not by any recorded filing.
+// These three go by the links, moves and disputes themselves, and not by any recorded filing.
 spec fn State.is_held_back(self, folder: Folder) -> Bool {
   @taxonomy.has_dispute(@taxonomy.chain_of(folder.label))
 }

@@ -15,10 +15,10 @@ pub data Filing {
 
 pub data Entry {
   spelling: Text,
-  synonym_of: Key? = none,  // Its own link, which wins over its genus's move.
+  synonym_of: Key? = none,  // Its own link.
   is_disputed: Bool = false,
   filing: Filing,
-  depth: Size = 0,  // How many links it is from its accepted name.
+  depth: Size = 0,  // How many links and moves it is from its accepted name.
 }
 
 fn new_entry(name: Name) -> Entry {
@@ -69,7 +69,12 @@ pub fn Taxonomy.count_under(self, accepted: Key) -> Int {
 }
 
 // Returns the next name in a known name's chain, or none if it's accepted.
-fn Taxonomy.target(self, key: Key) -> Key? { @entry(key).synonym_of else @moved_key(key) }
+fn Taxonomy.target(self, key: Key) -> Key? { @entry_target(key, @entry(key)) }
+
+// The same for an entry that needn't be in the table yet. Its own link wins over its genus's move.
+fn Taxonomy.entry_target(self, key: Key, entry: Entry) -> Key? {
+  entry.synonym_of else @moved_key(key)
+}
 
 // The known names whose target is this one.
 fn Taxonomy.synonyms_of(self, key: Key) -> List<Key> {
@@ -99,7 +104,7 @@ pub fn Taxonomy.chain(self, key: Key) -> List<Key> {
 // Records a name that's new, and the rest of its chain if its genus is moved. A name that's already
 // known keeps its spelling.
 pub fn Taxonomy.record(edit self, name: Name) {
-  claim @knows(name.key) and @has_same_links(old self) and @has_same_disputes(old self)
+  claim @knows(name.key) and @has_same_links_and_moves(old self) and @has_same_disputes(old self)
   claim @adds_names(old self, [name])
   claim if (old self).knows(name.key) { @has_same_names(old self) }
   claim every key: Key {
@@ -121,7 +126,7 @@ pub fn Taxonomy.record(edit self, name: Name) {
   // A name's filing follows from its target's, so the end of the chain goes in first.
   unknown = @unknown_chain(name)
   for at, found in reverse unknown {
-    invariant @has_same_links(old self) and @has_same_disputes(old self)
+    invariant @has_same_links_and_moves(old self) and @has_same_disputes(old self)
     invariant every i in at..unknown.size { @spelling_of(unknown[i].key) == unknown[i].spelling }
     invariant every key: Key {
       if (old self).knows(key) {
@@ -175,7 +180,7 @@ fn Taxonomy.unknown_chain(self, name: Name) -> List<Name> {
 // refer to a name by its key, so none of them has to change.
 pub fn Taxonomy.spell(edit self, name: Name) {
   claim @sets_spelling(old self, name)
-  claim @has_same_links(old self) and @has_same_disputes(old self)
+  claim @has_same_links_and_moves(old self) and @has_same_disputes(old self)
   claim if old @is_valid() { @is_valid() }
 
   @record(name)
@@ -233,7 +238,7 @@ pub fn Taxonomy.accept(edit self, key: Key) -> List<Key> {
 // Opens or closes a name's dispute. Returns the names whose filing may have changed.
 pub fn Taxonomy.set_name_disputed(edit self, key: Key, is_disputed: Bool) -> List<Key> {
   claim @sets_dispute(old self, key, is_disputed)
-  claim @has_same_names(old self) and @has_same_links(old self)
+  claim @has_same_names(old self) and @has_same_links_and_moves(old self)
   claim if old @is_valid() { @is_valid() }
   claim @lists_changes(old self, result)
 
@@ -245,7 +250,9 @@ pub fn Taxonomy.set_name_disputed(edit self, key: Key, is_disputed: Bool) -> Lis
 // them. Returns the names that changed. If each start comes before those that its chain passes
 // through, no name changes twice.
 fn Taxonomy.refresh_from(edit self, starts: [Key]) -> List<Key> {
-  claim @has_same_names(old self) and @has_same_links(old self) and @has_same_disputes(old self)
+  claim @has_same_names(old self)
+    and @has_same_links_and_moves(old self)
+    and @has_same_disputes(old self)
   claim if every key: Key { starts.has(key) or (old self).is_current(key) } { @is_valid() }
   claim @lists_changes(old self, result)
 
@@ -256,7 +263,7 @@ fn Taxonomy.refresh_from(edit self, starts: [Key]) -> List<Key> {
     }
 
     invariant @has_same_names(old self)
-      and @has_same_links(old self)
+      and @has_same_links_and_moves(old self)
       and @has_same_disputes(old self)
 
     was = @entry(key)
@@ -272,7 +279,7 @@ fn Taxonomy.refresh_from(edit self, starts: [Key]) -> List<Key> {
 
 fn Taxonomy.refreshed_entry(self, key: Key, entry: Entry) -> Entry {
   is_disputed = entry.is_disputed or @genus_entry(genus_of(key)).is_disputed
-  target = (entry.synonym_of else @moved_key(key))
+  target = @entry_target(key, entry)
     else return Entry { ..entry, filing: Filing { accepted: key, is_held: is_disputed }, depth: 0 }
 
   next = @entry(target)
