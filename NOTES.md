@@ -19,14 +19,13 @@
 ### Names
 - A name has no author or subspecies. Each of its words has up to 64 bytes of letters, digits, hyphens, periods, apostrophes and hybrid signs.
 - The family is part of a name. So moving a species to another family is recorded as a synonym, and a dispute under one family doesn't reach the same species or genus under another unless a chain passes through both.
-- The hybrid sign is `×`, or an `x` that stands alone. So `xCupressocyparis` sorts under X.
-- Names that differ only in case or hybrid signs are the same name. Every reply shows it as `NAME` last spelled it, or else as it was first spelled, also for a folder that's out or reported.
+- Every reply shows a name as `NAME` last spelled it, or else as it was first spelled, also for a folder that's out or reported.
 - An accented letter sorts after the plain one and before the next, so `ë` comes between `ez` and `f`. Outside the Latin alphabet the accent sorts ahead of any letter, so `ά` comes between `α` and `αα`. Letters such as `ø`, `ł` and `æ`, which Unicode doesn't split into a letter and an accent, come after `z`.
 - Case follows Unicode's default rules, which pair `I` with `i`. So the Turkish `ı` is a letter apart from both.
 - Only letters make a name mixed, so a Cyrillic combining mark doesn't. Nor does the micro sign `µ`, which has no script, though it's the same letter as the Greek `μ` once case is ignored.
 - A folder's chain can lead to a mixed name, by a link or a move that's already saved, or by a `MOVE` in which only an epithet clashes with the new family. `SYNONYM` records its first name even if that's mixed.
 - A name that's been recorded is known for good, even if it has no folders. It starts with no dispute of its own, and is accepted unless it's given a link or its genus is moved.
-- An accepted name can have 10,000 names under it, counting itself, and 25,000 folders, counting those that are done. An edit that would pass either gets `ERR crowded`. That includes `MOVE`, and `NAME` of a new name in a moved genus. A move that would also make a loop gets `ERR cycle`.
+- `MOVE` can get `ERR crowded`, and so can `NAME` of a new name in a moved genus. A move that would also make a loop gets `ERR cycle`.
 
 ### Moves and disputes
 - A move records a name in the new family only when a chain needs it. So it records none for a name that has a link of its own, even one that's new in that `SYNONYM`, and a genus can be moved to a family in which it's still unknown.
@@ -39,11 +38,11 @@
 - On a full server, a request that would be refused anyway gets its usual reply, such as `ERR exists`.
 
 ### Folders and stations
-- A folder's id is 1 to 64 ASCII letters, digits or any of `-_./:`, and its case counts. Ids are compared byte by byte.
-- A repaired folder takes its place by its accepted name as that then stands. A folder can be damaged and repaired any number of times.
+- Folders with the same accepted name go out in order of id, compared byte by byte.
+- A repaired folder takes its place by its accepted name as that then stands. Until it's handed out again, a report gets the reply that it got while the folder was damaged. A folder can be damaged and repaired any number of times.
 - Stations are served in the order that they asked: one gets a new folder only when each station ahead of it has one. It doesn't wait for them if its next folder is a repaired one, which they can't have. One that disconnects, or closes its sending side while it waits, loses its place.
 - A station whose time has run out stays in line for as long as the queue has folders that it can get. So `NEXT 0` may wait for the stations ahead to take theirs.
-- A station has one connection at a time, and a second gets `ERR busy`. A connection that dies without closing keeps its seat and its place in line for a few minutes.
+- A station's connection that dies without closing keeps its seat and its place in line for a few minutes.
 - A station has one unreported folder at a time, apart from any that a dispute held back while it was out. It gets those again, ahead of the queue, once they're released. If it then has several to report, they come in order of id.
 - The count of a station's stranded folders includes those that a dispute holds back. It leaves out damaged ones, so one that's repaired later is only logged at the next start.
 - A station that closes its sending side while `NEXT` waits gets no more replies, not even `ERR unfinished`. Otherwise anything after the last newline is an unfinished line, even a space. One of over 1,024 bytes, not counting a last CR, gets `ERR long`.

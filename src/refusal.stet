@@ -1,4 +1,5 @@
 // Why a request was refused. The client gets "ERR" and the case's name, and nothing has changed.
+// README.md explains each one to users.
 pub type Refusal =
   | unknown     // There's no such command.
   | bad         // An argument is missing, extra or malformed, or a name mixes alphabets.
