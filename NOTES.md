@@ -33,7 +33,7 @@
 - A name in a moved or disputed genus is unknown until it's recorded, so `CHAIN`, `ACCEPT`, `DISPUTE` and `SETTLE` of it get `ERR missing`.
 - A name can't lose its own link while its genus is moved. `SYNONYM` can point it at the new family, and that link then outlasts `UNMOVE`.
 - `GENUS` shows a saved move to `-` just as it shows no move.
-- A dispute can be opened or closed twice. Only `SETTLE` closes one, and linking, accepting, moving or unmoving doesn't copy one.
+- `DISPUTE` and `SETTLE` can be repeated. Only `SETTLE` closes a dispute, and linking, accepting, moving or unmoving never copies one.
 - A folder that's disputed while it's out keeps the status `out`, and its report counts. But it isn't sent to its station again until the dispute is closed.
 - On a full server, a request that would be refused anyway gets its usual reply, such as `ERR exists`.
 
